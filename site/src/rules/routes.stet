@@ -1,0 +1,84 @@
+// The travel model: a truck takes the quickest way that uses no blocked lane.
+import ./town { Crew, Junction, Lane, Road, Street }
+
+// A crew is a street's neighbor if its planned round comes within this many minutes' drive.
+pub const neighbor_minutes = 12
+
+// How long a journey takes, and the road that it starts on, which is none if it's already over.
+pub data Route { minutes: Int, first: Road? }
+
+const exits: List<List<Road>> = Junction.all.map(junction => roads_from(junction))
+
+// The routes when nothing is blocked, by goal and then by start.
+const usual_routes: List<List<Route?>> = Junction.all.map(goal => routes_to(goal, []))
+
+fn roads_from(junction: Junction) -> List<Road> {
+  both_ways = town.roads + town.roads.map(road => road.reversed())
+  both_ways.filter(road => road.from == junction)
+}
+
+fn is_open(road: Road, blocked: [Lane]) -> Bool {
+  not (road.lane is some(lane) and blocked.has(lane))
+}
+
+// The quickest route from each junction, found by spreading outward from the goal.
+fn routes_to(goal: Junction, blocked: [Lane]) -> List<Route?> {
+  var best: List<Route?> = Junction.all.map(_ => none)
+  var frontier = Deque<(Junction, Int)>()
+  best[Int(goal)] = Route { minutes: 0, first: none }
+  frontier.push_back((goal, 0))
+  while frontier.pop_front() is some((junction, so_far)) {
+    for road in exits[Int(junction)] {
+      minutes = so_far + road.minutes
+      if best[Int(road.to)] is some(known) and known.minutes <= minutes { continue }
+      if not is_open(road, blocked) { continue }
+      best[Int(road.to)] = Route { minutes, first: road.reversed() }
+      frontier.push_back((road.to, minutes))
+    }
+  }
+
+  best
+}
+
+fn is_usual_route_open(from: Junction, to: Junction, blocked: [Lane]) -> Bool {
+  if blocked.is_empty() { return true }
+  var junction = from
+  while usual_routes[Int(to)][Int(junction)]?.first is some(road) {
+    if not is_open(road, blocked) { return false }
+    junction = road.to
+  }
+
+  true
+}
+
+// Returns none if the blocked lanes leave no way through.
+pub fn route(from: Junction, to: Junction, blocked: [Lane]) -> Route? {
+  if is_usual_route_open(from, to, blocked) { return usual_routes[Int(to)][Int(from)] }
+  routes_to(to, blocked)[Int(from)]
+}
+
+pub fn usual_minutes(from: Junction, to: Junction) -> Int {
+  usual_routes[Int(to)][Int(from)]?.minutes else panic("every junction can be reached")
+}
+
+// A crew starts a street at whichever end is nearer.
+pub fn nearer_end(street: Street, from: Junction) -> Junction {
+  if usual_minutes(from, street.to) < usual_minutes(from, street.from) {
+    street.to
+  } else {
+    street.from
+  }
+}
+
+const neighbors_by_street: List<List<Crew>> = Street.all.map(street => {
+  Crew.all.filter(crew => Street.all.any(own => own.crew == crew and are_near(own, street)))
+})
+
+fn are_near(one: Street, other: Street) -> Bool {
+  [one.from, one.to].any(end => usual_minutes(end, nearer_end(other, end)) <= neighbor_minutes)
+}
+
+// A street's own crew counts too, so that it can be handed back.
+pub fn is_neighbor(crew: Crew, street: Street) -> Bool {
+  neighbors_by_street[Int(street)].has(crew)
+}
