@@ -1,0 +1,60 @@
+// Where every kilogram is. The streets, the trucks and the weighbridge each keep their own count,
+// and no other file can write any of them.
+import ./town { Crew, Street }
+
+pub const capacity_kg = 10_000
+
+pub data Ticket { crew: Crew, at: Int, kg: Int }
+
+pub type Ledger {
+  pub readonly by_street: List<Int>,
+  pub readonly by_truck: List<Int>,
+  pub readonly tickets: List<Ticket>,
+}
+  // Weight collected always equals weight aboard plus weight tipped.
+  claim @by_street.sum() == @by_truck.sum() + @tickets.sum(ticket => ticket.kg)
+  // No truck is overloaded, or tips what it never had.
+  claim every load in @by_truck { 0 <= load <= capacity_kg }
+  claim @by_street.size == Street.all.size and @by_truck.size == Crew.all.size
+
+pub fn Ledger.new() -> Ledger {
+  Ledger {
+    by_street: List.filled(Street.all.size, 0),
+    by_truck: List.filled(Crew.all.size, 0),
+    tickets: [],
+  }
+}
+
+pub fn Ledger.load(self, crew: Crew) -> Int { @by_truck[Int(crew)] }
+
+pub fn Ledger.collected_from(self, street: Street) -> Int { @by_street[Int(street)] }
+
+pub data Totals { collected: Int, aboard: Int, tipped: Int }
+
+// These are the figures on the wall. None of them is worked out from the other two.
+pub fn Ledger.totals(self) -> Totals {
+  claim result.collected == result.aboard + result.tipped
+
+  Totals {
+    collected: @by_street.sum(),
+    aboard: @by_truck.sum(),
+    tipped: @tickets.sum(ticket => ticket.kg),
+  }
+}
+
+pub fn Ledger.lift(edit self, crew: Crew, street: Street, kg: Int) {
+  require 0 <= kg <= capacity_kg - @load(crew)
+  claim @load(crew) == old @load(crew) + kg
+  claim @collected_from(street) == old @collected_from(street) + kg
+
+  @by_street[Int(street)] += kg
+  @by_truck[Int(crew)] += kg
+}
+
+pub fn Ledger.tip(edit self, crew: Crew, at: Int) {
+  claim @load(crew) == 0
+  claim @tickets == old @tickets + [Ticket { crew, at, kg: old @load(crew) }]
+
+  @tickets.push(Ticket { crew, at, kg: @by_truck[Int(crew)] })
+  @by_truck[Int(crew)] = 0
+}
