@@ -61,7 +61,7 @@ pub fn usual_minutes(from: Junction, to: Junction) -> Int {
   usual_routes[Int(to)][Int(from)]?.minutes else panic("every junction can be reached")
 }
 
-// A crew starts a street at whichever end is nearer.
+// The end at which a crew would start a street, if nothing is blocked.
 pub fn nearer_end(street: Street, from: Junction) -> Junction {
   if usual_minutes(from, street.to) < usual_minutes(from, street.from) {
     street.to

@@ -1,0 +1,93 @@
+// How a crew chooses its next job, which it does at every junction. It works its round in order,
+// comes back later to a street that's blocked, and only starts a street if all of it will fit
+// aboard and reach the tip before closing.
+import ./events { Conditions }
+import ./ledger
+import ./routes
+import ./town { Junction, Road, Street }
+
+pub const bins_a_minute = 4
+
+pub type Errand = street(Street) | tip | depot
+
+pub type Job =
+  | driving(road: Road, errand: Errand)
+  | lifting(street: Street, from: Junction, bin_kg: Int)
+  | tipping
+  | waiting
+  | parked
+
+// All that a crew knows as it chooses.
+pub data Driver {
+  junction: Junction,
+  load: Int,
+  round: [Street],
+  bins_left: [Int],
+  conditions: read Conditions,
+}
+
+pub fn lifting_minutes(bins: Int) -> Int { bins.ceil_div(bins_a_minute) }
+
+pub fn Driver.next_job(self, now: Int) -> Job {
+  if @junction == :tip and @load > 0 and now <= @conditions.closing { return :tipping }
+  if @round.first_where(street => @has_time_for(street, now)) is some(street) {
+    return @work_toward(street, now)
+  }
+
+  if @is_worth_waiting(now) { return :waiting }
+  if @load > 0 and not @is_too_late_to_tip(now) { return @drive(:tip, :tip, now) }
+  if @junction == :depot { :parked } else { @drive(:depot, :depot, now) }
+}
+
+fn Driver.work_toward(self, street: Street, now: Int) -> Job {
+  if not @has_room_for(street) { return @drive(:tip, :tip, now) }
+  (start, _) = @approach(@junction, street, now) else return :waiting
+  if start != @junction { return @drive(start, :street(street), now) }
+  :lifting(street, start, @conditions.bin_kg(street))
+}
+
+fn Driver.drive(self, goal: Junction, errand: Errand, now: Int) -> Job {
+  road = routes.route(@junction, goal, @conditions.blocked_at(now))?.first else return :waiting
+  :driving(road, errand)
+}
+
+fn Driver.has_room_for(self, street: Street) -> Bool {
+  @load + @bins_left[Int(street)] * @conditions.bin_kg(street) <= ledger.capacity_kg
+}
+
+fn Driver.has_time_for(self, street: Street, now: Int) -> Bool {
+  @minutes_to_clear(street, now) is some(minutes) and now + minutes <= @conditions.closing
+}
+
+fn Driver.is_worth_waiting(self, now: Int) -> Bool {
+  @conditions.reopenings(now).any(later => @round.any(street => @has_time_for(street, later)))
+}
+
+fn Driver.is_too_late_to_tip(self, now: Int) -> Bool {
+  now + (@minutes_between(@junction, :tip, now) else 0) > @conditions.closing
+}
+
+// How long it would take to get a street's refuse to the tip's gate, unloading first if need be.
+fn Driver.minutes_to_clear(self, street: Street, now: Int) -> Int? {
+  var from = @junction, minutes = 0
+  if not @has_room_for(street) {
+    minutes = (try @minutes_between(from, :tip, now)) + @conditions.tipping_minutes()
+    from = :tip
+  }
+
+  (start, way_there) = try @approach(from, street, now)
+  way_to_tip = try @minutes_between(street.other_end(start), :tip, now)
+  minutes + way_there + lifting_minutes(@bins_left[Int(street)]) + way_to_tip
+}
+
+// The end of a street that can be reached first, and how many minutes away that is.
+fn Driver.approach(self, from: Junction, street: Street, now: Int) -> (Junction, Int)? {
+  if @conditions.blocked_at(now).has(:street(street)) { return none }
+  one = try @minutes_between(from, street.from, now)
+  other = try @minutes_between(from, street.to, now)
+  if other < one { (street.to, other) } else { (street.from, one) }
+}
+
+fn Driver.minutes_between(self, from: Junction, to: Junction, now: Int) -> Int? {
+  routes.route(from, to, @conditions.blocked_at(now))?.minutes
+}

@@ -1,0 +1,55 @@
+// What the control room hears during a day, and the conditions that it leaves the crews working in.
+import ./clock { Minute }
+import ./town { Crew, Lane, Street }
+
+pub const usual_bin_kg = 14
+pub const unloading_minutes = 10
+
+// An estimate that means "not today".
+pub const tomorrow = 24 * 60
+
+// Bins this heavy still leave room for any one street in an empty truck.
+pub type BinKg = Int where 1 <= it <= 40
+pub type QueueMinutes = Int where 0 <= it <= 45
+pub type Estimate = Int where clock.day_start <= it <= tomorrow
+pub type ClosingTime = Int where clock.day_start <= it <= clock.usual_closing
+
+// An `until` is what somebody expected at the time, and not what came to pass. If they were wrong,
+// later news of the same truck or lane corrects it. So no event gives away the future.
+pub type News =
+  | breakdown(crew: Crew, until: Estimate)
+  | blockage(lane: Lane, until: Estimate)
+  | heavy_bins(district: Crew, kg: BinKg)
+  | tip_queue(minutes: QueueMinutes)
+  | tip_closing(time: ClosingTime)
+  | handover(street: Street, crew: Crew)
+
+pub data Event { at: Minute, news: News, note: Text = "" }
+
+pub data Blockage { lane: Lane, until: Int }
+
+pub data Conditions {
+  closing: Int = clock.usual_closing,
+  queue_minutes: Int = 0,
+  blockages: List<Blockage> = [],
+  repaired_at: List<Int> = List.filled(Crew.all.size, 0),
+  district_bin_kg: List<Int> = List.filled(Crew.all.size, usual_bin_kg),
+}
+
+pub fn Conditions.block(edit self, lane: Lane, until: Int) {
+  @blockages.retain(blockage => blockage.lane != lane)
+  @blockages.push(Blockage { lane, until })
+}
+
+pub fn Conditions.blocked_at(self, minute: Int) -> List<Lane> {
+  @blockages.filter(blockage => blockage.until > minute).map(blockage => blockage.lane)
+}
+
+// The times after this minute at which a lane is expected to reopen.
+pub fn Conditions.reopenings(self, minute: Int) -> List<Int> {
+  @blockages.map(blockage => blockage.until).filter(until => until > minute)
+}
+
+pub fn Conditions.bin_kg(self, street: Street) -> Int { @district_bin_kg[Int(street.crew)] }
+
+pub fn Conditions.tipping_minutes(self) -> Int { @queue_minutes + unloading_minutes }
