@@ -16,6 +16,7 @@ pub type Job =
   | tipping
   | waiting
   | parked
+  | broken_down
 
 // All that a crew knows as it chooses.
 pub data Driver {

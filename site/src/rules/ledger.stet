@@ -53,8 +53,11 @@ pub fn Ledger.lift(edit self, crew: Crew, street: Street, kg: Int) {
 
 pub fn Ledger.tip(edit self, crew: Crew, at: Int) {
   claim @load(crew) == 0
-  claim @tickets == old @tickets + [Ticket { crew, at, kg: old @load(crew) }]
+  claim is_permutation(@tickets, old @tickets + [Ticket { crew, at, kg: old @load(crew) }])
 
   @tickets.push(Ticket { crew, at, kg: @by_truck[Int(crew)] })
   @by_truck[Int(crew)] = 0
+
+  // The crews are run one after another, so their tickets don't arrive in order of time.
+  @tickets.sort_by(ticket => (ticket.at, Int(ticket.crew)))
 }

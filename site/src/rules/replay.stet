@@ -1,0 +1,24 @@
+// Every moment is rebuilt from the morning, using only the events up to then. Nothing is carried
+// over from the moment that was shown before, so it can't matter how anyone got here.
+import ./clock { Minute }
+import ./events { Event }
+import ./world { Span, World }
+
+// The town at one minute, with all that has been heard and done so far.
+pub data Replay { world: World, heard: List<Event>, spans: List<Span> }
+
+pub fn replay(day: [Event], minute: Minute) -> Replay {
+  play(day.filter(event => event.at <= minute), minute)
+}
+
+fn play(known: [Event], minute: Minute) -> Replay {
+  heard = known.sorted_by(event => event.at)
+  var world = World(), spans = List<Span>()
+  for event in heard {
+    spans.append(world.run_until(event.at))
+    world.hear(event.news)
+  }
+
+  spans.append(world.run_until(minute))
+  Replay { world, heard, spans }
+}

@@ -1,0 +1,141 @@
+// The town at one minute. A World holds no events, so nothing worked out from it can see ahead.
+import ./clock
+import ./driver { Driver, Job }
+import ./events { Conditions, News }
+import ./ledger { Ledger }
+import ./town { Crew, Street }
+import ./truck { Truck }
+
+// A stretch of one truck's day. `is_finished` says whether it saw the job through to its end.
+pub data Span {
+  crew: Crew,
+  job: Job,
+  from: Int,
+  until: Int,
+  load_before: Int,
+  load_after: Int,
+  is_finished: Bool,
+}
+
+pub type World {
+  pub readonly now: Int,
+  pub readonly conditions: Conditions,
+  pub readonly ledger: Ledger,
+  trucks: List<Truck>,
+  bins: List<Int>,
+}
+
+pub fn World.new() -> World {
+  World {
+    now: clock.day_start,
+    conditions: Conditions {},
+    ledger: Ledger(),
+    trucks: Crew.all.map(crew => Truck(crew)),
+    bins: Street.all.map(street => street.bins),
+  }
+}
+
+pub fn World.truck(self, crew: Crew) -> read Truck { @trucks[Int(crew)] }
+
+pub fn World.bins_left(self, street: Street) -> Int { @bins[Int(street)] }
+
+// The crew that has a street to do, or none once it's collected.
+pub fn World.holder(self, street: Street) -> Crew? {
+  Crew.all.first_where(crew => @truck(crew).round.has(street))
+}
+
+pub fn World.uncollected(self) -> List<Street> {
+  Street.all.filter(street => @bins_left(street) > 0)
+}
+
+pub fn World.job(self, crew: Crew) -> Job {
+  if @conditions.repaired_at[Int(crew)] > @now { :broken_down } else { @truck(crew).stint.job }
+}
+
+pub fn World.hear(edit self, news: News) {
+  match news {
+    :breakdown(crew, until) => @conditions.repaired_at[Int(crew)] = until
+    :blockage(lane, until) => @conditions.block(lane, until)
+    :heavy_bins(district, kg) => @conditions.district_bin_kg[Int(district)] = kg
+    :tip_queue(minutes) => @conditions.queue_minutes = minutes
+    :tip_closing(time) => @conditions.closing = time
+  }
+}
+
+// Lets time pass with no more news, and returns what the trucks did meanwhile.
+pub fn World.run_until(edit self, until: Int) -> List<Span> {
+  var spans = List<Span>()
+  for crew in Crew.all { spans.append(@run_crew(crew, until)) }
+  @now = max(@now, until)
+  spans
+}
+
+// No two crews share a street, so each can be run by itself.
+fn World.run_crew(edit self, crew: Crew, until: Int) -> List<Span> {
+  var spans = List<Span>(), now = @now
+  while now < until {
+    span = @next_span(crew, now, until)
+    now = span.until
+    spans.push(span)
+  }
+
+  spans
+}
+
+fn World.next_span(edit self, crew: Crew, from: Int, limit: Int) -> Span {
+  repaired_at = @conditions.repaired_at[Int(crew)]
+  if repaired_at > from {
+    return @stand_still(crew, :broken_down, from, min(repaired_at, limit))
+  }
+
+  if @truck(crew).stint.minutes_left() == 0 { @begin_next_job(crew, from) }
+
+  stint = copy @truck(crew).stint
+  if stint.minutes_left() == 0 {
+    // Without news, only a lane that reopens can give an idle crew something to do.
+    reopening = @conditions.reopenings(from).min() else limit
+    return @stand_still(crew, stint.job, from, min(reopening, limit))
+  }
+
+  @work(crew, stint.job, from, min(from + stint.minutes_left(), limit))
+}
+
+fn World.stand_still(self, crew: Crew, job: Job, from: Int, until: Int) -> Span {
+  load = @ledger.load(crew)
+  Span { crew, job, from, until, load_before: load, load_after: load, is_finished: false }
+}
+
+fn World.begin_next_job(edit self, crew: Crew, now: Int) {
+  job = Driver {
+    junction: @truck(crew).junction,
+    load: @ledger.load(crew),
+    round: @truck(crew).round,
+    bins_left: @bins,
+    conditions: @conditions,
+  }.next_job(now)
+
+  minutes = match job {
+    :driving(road, _) => road.minutes
+    :lifting(street, _, _) => driver.lifting_minutes(@bins_left(street))
+    :tipping => @conditions.tipping_minutes()
+    :waiting | :parked | :broken_down => 0
+  }
+
+  @trucks[Int(crew)].begin(job, minutes)
+}
+
+fn World.work(edit self, crew: Crew, job: Job, from: Int, until: Int) -> Span {
+  load_before = @ledger.load(crew)
+  @trucks[Int(crew)].stint.done += until - from
+  is_finished = @truck(crew).stint.minutes_left() == 0
+
+  if job is :lifting(street, _, bin_kg) {
+    bins = min(@bins_left(street), (until - from) * driver.bins_a_minute)
+    @bins[Int(street)] -= bins
+    @ledger.lift(crew, street, bins * bin_kg)
+    if is_finished { @trucks[Int(crew)].round.retain(other => other != street) }
+  }
+
+  if job == :tipping and is_finished { @ledger.tip(crew, until) }
+  Span { crew, job, from, until, load_before, load_after: @ledger.load(crew), is_finished }
+}
