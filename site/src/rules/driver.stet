@@ -8,7 +8,8 @@ import ./town { Junction, Road, Street }
 
 pub const bins_a_minute = 4
 
-pub type Errand = street(Street) | tip | depot
+// `leaving` is the way out of a street that has just been handed to another crew.
+pub type Errand = street(Street) | tip | depot | leaving
 
 pub type Job =
   | driving(road: Road, errand: Errand)

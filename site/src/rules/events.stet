@@ -22,6 +22,7 @@ pub type News =
   | heavy_bins(district: Crew, kg: BinKg)
   | tip_queue(minutes: QueueMinutes)
   | tip_closing(time: ClosingTime)
+  | handover(street: Street, crew: Crew)
 
 pub data Event { at: Minute, news: News, note: Text = "" }
 

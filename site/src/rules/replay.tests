@@ -70,3 +70,21 @@ test "the tip lets no truck in after closing" (closing: events.ClosingTime, hear
   spans = replay([Event { at: heard_at, news: :tip_closing(closing) }], day_end).spans
   expect spans.all(span => span.job != :tipping or span.from <= max(closing, heard_at))
 }
+
+fn tipped_by(world: World, crew: Crew) -> Int {
+  world.ledger.tickets.filter(ticket => ticket.crew == crew).sum(ticket => ticket.kg)
+}
+
+test "a street that's handed over half done is finished by the other crew, and not done twice" {
+  quiet = replay([], day_end).world
+  world = replay([Event { at: at(6, 46), news: :handover(:bailey_road, :cedar) }], day_end).world
+  expect world.ledger.collected_from(:bailey_road) == 71 * 14
+  expect tipped_by(world, :alder) == tipped_by(quiet, :alder) - 31 * 14
+  expect tipped_by(world, :cedar) == tipped_by(quiet, :cedar) + 31 * 14
+}
+
+test "nothing comes of handing over a collected street, or one that's too far from the crew" {
+  late = Event { at: at(6, 54), news: :handover(:bailey_road, :cedar) }
+  far = Event { at: at(6, 30), news: :handover(:moat_lane, :damson) }
+  expect replay([late, far], day_end).world == replay([], day_end).world
+}

@@ -1,5 +1,6 @@
 import ./driver { Job }
-import ./town { Crew, Junction, Street }
+import ./routes { nearer_end, usual_minutes }
+import ./town { Crew, Junction, Lane, Street }
 
 // A job, how many minutes it takes, and how many of those have been worked.
 pub data Stint { job: Job, minutes: Int, done: Int = 0 }
@@ -25,4 +26,49 @@ pub fn Truck.begin(edit self, job: Job, minutes: Int) {
     :lifting(street, from, _) => @junction = street.other_end(from)
     :tipping | :waiting | :parked | :broken_down => {}
   }
+}
+
+// A truck that's partway along the street leaves the rest of its bins, and drives out of it.
+pub fn Truck.give_up(edit self, street: Street) {
+  claim not @round.has(street)
+  claim every other in old @round { other == street or @round.has(other) }
+
+  @round.retain(other => other != street)
+  :lifting(current, from, _) = @stint.job else return
+  if current != street or @stint.minutes_left() == 0 { return }
+
+  forward = Lane.street(street).road()
+  road = if forward.from == from { forward } else { forward.reversed() }
+  done = @stint.done * road.minutes / @stint.minutes
+  @stint = Stint { job: :driving(road, :leaving), minutes: road.minutes, done }
+}
+
+// The street goes wherever in the round it adds the least driving. Of two such places it takes the
+// later, so that the crew's own streets come first.
+pub fn Truck.take_on(edit self, street: Street) {
+  claim is_permutation(@round, old @round + [street])
+
+  var from = @junction, best_place = 0, least = Int.max_value()
+  for place, next in @round {
+    if @stint.job is :lifting(current, _, _) and current == next { continue }
+    start = nearer_end(next, from)
+    minutes = detour(from, street, start)
+    if minutes <= least { (best_place, least) = (place, minutes) }
+    from = next.other_end(start)
+  }
+
+  if detour(from, street, :tip) <= least { best_place = @round.size }
+  @round.insert(best_place, street)
+}
+
+fn detour(from: Junction, street: Street, to: Junction) -> Int {
+  start = nearer_end(street, from)
+  usual_minutes(from, start) + usual_minutes(street.other_end(start), to) - usual_minutes(from, to)
+}
+
+test "a street is fitted in where the round passes it" {
+  var truck = Truck { ..Truck(:birch), round: [:mill_lane, :osier_walk, :lark_rise] }
+  truck.take_on(:gas_street)
+  truck.take_on(:bailey_road)
+  expect truck.round == [:bailey_road, :mill_lane, :osier_walk, :lark_rise, :gas_street]
 }

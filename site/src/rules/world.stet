@@ -3,6 +3,7 @@ import ./clock
 import ./driver { Driver, Job }
 import ./events { Conditions, News }
 import ./ledger { Ledger }
+import ./routes
 import ./town { Crew, Street }
 import ./truck { Truck }
 
@@ -59,7 +60,21 @@ pub fn World.hear(edit self, news: News) {
     :heavy_bins(district, kg) => @conditions.district_bin_kg[Int(district)] = kg
     :tip_queue(minutes) => @conditions.queue_minutes = minutes
     :tip_closing(time) => @conditions.closing = time
+    :handover(street, crew) => @hand_over(street, crew)
   }
+}
+
+pub fn World.can_hand_over(self, street: Street, crew: Crew) -> Bool {
+  @holder(street) is some(holder) and holder != crew and routes.is_neighbor(crew, street)
+}
+
+fn World.hand_over(edit self, street: Street, crew: Crew) {
+  // A handover moves work between crews, and never weight.
+  claim identical(@ledger, old @ledger) and @bins == old @bins
+
+  if not @can_hand_over(street, crew) { return }
+  for edit truck in @trucks { truck.give_up(street) }
+  @trucks[Int(crew)].take_on(street)
 }
 
 // Lets time pass with no more news, and returns what the trucks did meanwhile.
