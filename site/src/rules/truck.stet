@@ -7,7 +7,7 @@ pub data Stint { job: Job, minutes: Int, done: Int = 0 }
 
 // `junction` is where the truck will be when its stint ends, and `round` has the streets that it
 // has yet to finish.
-pub data Truck { junction: Junction, stint: Stint, round: List<Street> }
+pub data Truck { junction: Junction, stint: Stint, round: List<Street>, last_at_tip: Int? = none }
 
 pub fn Truck.new(crew: Crew) -> Truck {
   Truck {
@@ -19,12 +19,13 @@ pub fn Truck.new(crew: Crew) -> Truck {
 
 pub fn Stint.minutes_left(self) -> Int { @minutes - @done }
 
-pub fn Truck.begin(edit self, job: Job, minutes: Int) {
+pub fn Truck.begin(edit self, job: Job, minutes: Int, now: Int) {
   @stint = Stint { job, minutes }
   match job {
     :driving(road, _) => @junction = road.to
     :lifting(street, from, _) => @junction = street.other_end(from)
-    :tipping | :waiting | :parked | :broken_down => {}
+    :tipping => @last_at_tip = now
+    :waiting | :parked | :broken_down => {}
   }
 }
 

@@ -85,6 +85,24 @@ pub fn World.run_until(edit self, until: Int) -> List<Span> {
   spans
 }
 
+// How one crew's day would end if there were no more news.
+pub data Outlook { left: List<Street>, load: Int, last_at_tip: Int?, spans: List<Span> }
+
+pub fn World.outlook(self, crew: Crew) -> Outlook { (copy self).run_out(crew, clock.day_end) }
+
+// The same, if the tip would stay open for as long as the crew needed.
+pub fn World.outlook_without_closing(self, crew: Crew) -> Outlook {
+  var ahead = copy self
+  ahead.conditions.closing = events.tomorrow
+  ahead.run_out(crew, events.tomorrow)
+}
+
+fn World.run_out(take self, crew: Crew, until: Int) -> Outlook {
+  spans = @run_crew(crew, until)
+  truck = @truck(crew)
+  Outlook { left: truck.round, load: @ledger.load(crew), last_at_tip: truck.last_at_tip, spans }
+}
+
 // No two crews share a street, so each can be run by itself.
 fn World.run_crew(edit self, crew: Crew, until: Int) -> List<Span> {
   var spans = List<Span>(), now = @now
@@ -136,7 +154,7 @@ fn World.begin_next_job(edit self, crew: Crew, now: Int) {
     :waiting | :parked | :broken_down => 0
   }
 
-  @trucks[Int(crew)].begin(job, minutes)
+  @trucks[Int(crew)].begin(job, minutes, now)
 }
 
 fn World.work(edit self, crew: Crew, job: Job, from: Int, until: Int) -> Span {
