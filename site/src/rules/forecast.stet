@@ -44,13 +44,8 @@ fn can_take(world: World, street: Street, crew: Crew, left_anyway: [Street]) -> 
   }
 
   if not world.can_hand_over(street, crew) { return false }
-  outlook = handed_over(world, street, crew).outlook(crew)
+  outlook = world.with_handover(street, crew).outlook(crew)
   outlook.load == 0 and outlook.left.all(other => left_anyway.has(other))
-}
-
-fn handed_over(take world: World, street: Street, crew: Crew) -> World {
-  world.hear(:handover(street, crew))
-  world
 }
 
 // A round is finished when its last load reaches the tip's gate.
@@ -79,7 +74,7 @@ pub type Answer = can_take(Int) | no_room(Int) | no_time(Int) | cannot_finish | 
 
 pub fn answer(world: World, street: Street, crew: Crew) -> Answer {
   if not routes.is_neighbor(crew, street) { return :too_far }
-  trial = handed_over(world, street, crew)
+  trial = world.with_handover(street, crew)
   if can_take(world, street, crew, world.outlook(crew).left) {
     return :can_take(trial.outlook(crew).last_at_tip else panic("the street's load was tipped"))
   }

@@ -2,7 +2,7 @@
 import ./town { Crew, Junction, Lane, Road, Street }
 
 // A crew is a street's neighbor if its planned round comes within this many minutes' drive.
-pub const neighbor_minutes = 12
+pub const neighbor_minutes = 15
 
 // How long a journey takes, and the road that it starts on, which is none if it's already over.
 pub data Route { minutes: Int, first: Road? }

@@ -1,7 +1,7 @@
 // The town at one minute. A World holds no events, so nothing worked out from it can see ahead.
 import ./clock
 import ./driver { Driver, Job }
-import ./events { Conditions, News }
+import ./events { Conditions, Event, News }
 import ./ledger { Ledger }
 import ./routes
 import ./town { Crew, Street }
@@ -68,6 +68,12 @@ pub fn World.can_hand_over(self, street: Street, crew: Crew) -> Bool {
   @holder(street) is some(holder) and holder != crew and routes.is_neighbor(crew, street)
 }
 
+pub fn World.with_handover(self, street: Street, crew: Crew) -> World {
+  var trial = copy self
+  trial.hand_over(street, crew)
+  trial
+}
+
 fn World.hand_over(edit self, street: Street, crew: Crew) {
   // A handover moves work between crews, and never weight.
   claim identical(@ledger, old @ledger) and @bins == old @bins
@@ -95,6 +101,18 @@ pub fn World.outlook_without_closing(self, crew: Crew) -> Outlook {
   var ahead = copy self
   ahead.conditions.closing = events.tomorrow
   ahead.run_out(crew, events.tomorrow)
+}
+
+// The same with hindsight, given the later events in order of time.
+pub fn World.outlook_given(self, later: [Event], crew: Crew) -> Outlook {
+  var ahead = copy self
+  for event in later {
+    _ = ahead.run_crew(crew, event.at)
+    ahead.now = event.at
+    ahead.hear(event.news)
+  }
+
+  ahead.run_out(crew, clock.day_end)
 }
 
 fn World.run_out(take self, crew: Crew, until: Int) -> Outlook {
