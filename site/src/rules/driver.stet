@@ -4,7 +4,7 @@
 import ./events { Conditions }
 import ./ledger
 import ./routes
-import ./town { Junction, Road, Street }
+import ./town { Junction, Lane, Road, Street }
 
 pub const bins_a_minute = 4
 
@@ -21,6 +21,8 @@ pub type Job =
 
 // All that a crew knows as it chooses.
 pub data Driver {
+  now: Int,
+  blocked: List<Lane>,
   junction: Junction,
   load: Int,
   round: [Street],
@@ -30,26 +32,26 @@ pub data Driver {
 
 pub fn lifting_minutes(bins: Int) -> Int { bins.ceil_div(bins_a_minute) }
 
-pub fn Driver.next_job(self, now: Int) -> Job {
-  if @junction == :tip and @load > 0 and now <= @conditions.closing { return :tipping }
-  if @round.first_where(street => @has_time_for(street, now)) is some(street) {
-    return @work_toward(street, now)
+pub fn Driver.next_job(self) -> Job {
+  if @junction == :tip and @load > 0 and @now <= @conditions.closing { return :tipping }
+  if @round.first_where(street => @has_time_for(street)) is some(street) {
+    return @work_toward(street)
   }
 
-  if @is_worth_waiting(now) { return :waiting }
-  if @load > 0 and not @is_too_late_to_tip(now) { return @drive(:tip, :tip, now) }
-  if @junction == :depot { :parked } else { @drive(:depot, :depot, now) }
+  if @is_worth_waiting() { return :waiting }
+  if @load > 0 and not @is_too_late_to_tip() { return @drive(:tip, :tip) }
+  if @junction == :depot { :parked } else { @drive(:depot, :depot) }
 }
 
-fn Driver.work_toward(self, street: Street, now: Int) -> Job {
-  if not @has_room_for(street) { return @drive(:tip, :tip, now) }
-  (start, _) = @approach(@junction, street, now) else return :waiting
-  if start != @junction { return @drive(start, :street(street), now) }
+fn Driver.work_toward(self, street: Street) -> Job {
+  if not @has_room_for(street) { return @drive(:tip, :tip) }
+  (start, _) = @approach(@junction, street) else return :waiting
+  if start != @junction { return @drive(start, :street(street)) }
   :lifting(street, start, @conditions.bin_kg(street))
 }
 
-fn Driver.drive(self, goal: Junction, errand: Errand, now: Int) -> Job {
-  road = routes.route(@junction, goal, @conditions.blocked_at(now))?.first else return :waiting
+fn Driver.drive(self, goal: Junction, errand: Errand) -> Job {
+  road = routes.route(@junction, goal, @blocked)?.first else return :waiting
   :driving(road, errand)
 }
 
@@ -57,39 +59,44 @@ fn Driver.has_room_for(self, street: Street) -> Bool {
   @load + @bins_left[Int(street)] * @conditions.bin_kg(street) <= ledger.capacity_kg
 }
 
-fn Driver.has_time_for(self, street: Street, now: Int) -> Bool {
-  @minutes_to_clear(street, now) is some(minutes) and now + minutes <= @conditions.closing
+fn Driver.has_time_for(self, street: Street) -> Bool {
+  // Late in the day, this spares a search for a way round the blocked lanes.
+  if @now + routes.usual_minutes(@junction, :tip) > @conditions.closing { return false }
+  @minutes_to_clear(street) is some(minutes) and @now + minutes <= @conditions.closing
 }
 
-fn Driver.is_worth_waiting(self, now: Int) -> Bool {
-  @conditions.reopenings(now).any(later => @round.any(street => @has_time_for(street, later)))
+fn Driver.is_worth_waiting(self) -> Bool {
+  @conditions.reopenings(@now).any(later => {
+    then = Driver { ..self, now: later, blocked: @conditions.blocked_at(later) }
+    @round.any(street => then.has_time_for(street))
+  })
 }
 
-fn Driver.is_too_late_to_tip(self, now: Int) -> Bool {
-  now + (@minutes_between(@junction, :tip, now) else 0) > @conditions.closing
+fn Driver.is_too_late_to_tip(self) -> Bool {
+  @now + (@minutes_between(@junction, :tip) else 0) > @conditions.closing
 }
 
 // How long it would take to get a street's refuse to the tip's gate, unloading first if need be.
-fn Driver.minutes_to_clear(self, street: Street, now: Int) -> Int? {
+fn Driver.minutes_to_clear(self, street: Street) -> Int? {
   var from = @junction, minutes = 0
   if not @has_room_for(street) {
-    minutes = (try @minutes_between(from, :tip, now)) + @conditions.tipping_minutes()
+    minutes = (try @minutes_between(from, :tip)) + @conditions.tipping_minutes()
     from = :tip
   }
 
-  (start, way_there) = try @approach(from, street, now)
-  way_to_tip = try @minutes_between(street.other_end(start), :tip, now)
+  (start, way_there) = try @approach(from, street)
+  way_to_tip = try @minutes_between(street.other_end(start), :tip)
   minutes + way_there + lifting_minutes(@bins_left[Int(street)]) + way_to_tip
 }
 
 // The end of a street that can be reached first, and how many minutes away that is.
-fn Driver.approach(self, from: Junction, street: Street, now: Int) -> (Junction, Int)? {
-  if @conditions.blocked_at(now).has(:street(street)) { return none }
-  one = try @minutes_between(from, street.from, now)
-  other = try @minutes_between(from, street.to, now)
+fn Driver.approach(self, from: Junction, street: Street) -> (Junction, Int)? {
+  if @blocked.has(:street(street)) { return none }
+  one = try @minutes_between(from, street.from)
+  other = try @minutes_between(from, street.to)
   if other < one { (street.to, other) } else { (street.from, one) }
 }
 
-fn Driver.minutes_between(self, from: Junction, to: Junction, now: Int) -> Int? {
-  routes.route(from, to, @conditions.blocked_at(now))?.minutes
+fn Driver.minutes_between(self, from: Junction, to: Junction) -> Int? {
+  routes.route(from, to, @blocked)?.minutes
 }

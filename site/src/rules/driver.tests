@@ -4,7 +4,15 @@ import ./clock { at }
 // ends 13 minutes from the tip, and h4 itself is 10 from it.
 fn job_at_h4(round: [Street], load: Int, now: Int, conditions: Conditions = Conditions {}) -> Job {
   bins_left = List.filled(Street.all.size, 40)
-  Driver { junction: :h4, load, round, bins_left, conditions }.next_job(now)
+  Driver {
+    now,
+    blocked: conditions.blocked_at(now),
+    junction: :h4,
+    load,
+    round,
+    bins_left,
+    conditions,
+  }.next_job()
 }
 
 fn blocked(street: Street, until: Int) -> Conditions {

@@ -22,3 +22,18 @@ fn play(known: [Event], minute: Minute) -> Replay {
   spans.append(world.run_until(minute))
   Replay { world, heard, spans }
 }
+
+// The town at each minute from the day's start to its end, which is quicker than replaying each.
+pub fn every_minute(day: [Event]) -> List<World> {
+  var world = World(), worlds = List<World>()
+  for minute in clock.day_start..=clock.day_end {
+    _ = world.run_until(minute)
+    for event in day {
+      if event.at == minute { world.hear(event.news) }
+    }
+
+    worlds.push(copy world)
+  }
+
+  worlds
+}

@@ -39,15 +39,7 @@ test "skipping to a minute gives the same town as living through each one" (
   day: List<Event>,
   minute: Minute,
 ) {
-  var lived = World()
-  for now in clock.day_start..=minute {
-    _ = lived.run_until(now)
-    for event in day {
-      if event.at == now { lived.hear(event.news) }
-    }
-  }
-
-  expect lived == replay(day, minute).world
+  expect every_minute(day)[minute - clock.day_start] == replay(day, minute).world
 }
 
 test "each street is collected or on just one round" (day: List<Event>, minute: Minute) {

@@ -3,7 +3,7 @@
 import ./clock { Minute }
 import ./events { Event }
 import ./forecast { Forecast, Status }
-import ./replay { replay }
+import ./replay { every_minute }
 import ./town { Crew, Street }
 import ./world { World }
 
@@ -28,20 +28,24 @@ pub fn Review.count_at(self, minute: Int, status: Status) -> Int {
 }
 
 pub fn review(day: [Event]) -> Review {
-  missed = replay(day, clock.day_end).world.uncollected()
+  worlds = every_minute(day)
+  missed = worlds[worlds.size - 1].uncollected()
+  search = Search { day: day.sorted_by(event => event.at), worlds, missed }
   misses = missed.map(street => Miss {
     street,
-    last_call: last_rescue(day, missed, [street])?.calls.first(),
+    last_call: search.last_rescue([street], clock.usual_closing)?.calls.first(),
   })
 
-  Review { misses, rescue: last_rescue(day, missed, missed), warnings: warnings_in(day) }
+  // They can't all be saved once one of them can't be.
+  latest = misses.map(miss => miss.last_call?.at else 0).min() else 0
+  Review { misses, rescue: search.last_rescue(missed, latest), warnings: warnings_in(worlds) }
 }
 
 // They come in the order in which they began.
-fn warnings_in(day: [Event]) -> List<Warning> {
+fn warnings_in(worlds: [World]) -> List<Warning> {
   var warnings = List<Warning>()
   for minute in clock.day_start..=clock.day_end {
-    forecast = Forecast(replay(day, minute).world)
+    forecast = Forecast(worlds[minute - clock.day_start])
     for street in Street.all {
       status = forecast.status(street)
       if status is :collected | :on_course { continue }
@@ -58,12 +62,11 @@ fn warnings_in(day: [Event]) -> List<Warning> {
   warnings
 }
 
-fn last_rescue(day: [Event], missed: [Street], wanted: [Street]) -> Rescue? {
-  if wanted.is_empty() { return none }
-  for minute in reverse clock.day_start..=clock.usual_closing {
-    later = day.filter(event => event.at > minute).sorted_by(event => event.at)
-    if Hindsight { minute, later, missed }.share_out(replay(day, minute).world, wanted)
-        is some(calls) {
+type Search { day: List<Event>, worlds: [World], missed: [Street] }
+
+fn Search.last_rescue(self, streets: [Street], latest: Int) -> Rescue? {
+  for minute in reverse clock.day_start..=latest {
+    if @share_out(@worlds[minute - clock.day_start], streets) is some(calls) {
       return Rescue { at: minute, calls }
     }
   }
@@ -71,18 +74,14 @@ fn last_rescue(day: [Event], missed: [Street], wanted: [Street]) -> Rescue? {
   none
 }
 
-// One minute of a day, with what happened after it.
-type Hindsight { minute: Minute, later: [Event], missed: [Street] }
-
 // Gives each street in turn to a crew that can take it, and backs up when one has no taker.
-fn Hindsight.share_out(self, world: World, streets: [Street]) -> List<Call>? {
+fn Search.share_out(self, world: World, streets: [Street]) -> List<Call>? {
   street = streets.first() else return []
   for crew in Crew.all {
     if not world.can_hand_over(street, crew) { continue }
     trial = world.with_handover(street, crew)
-    if not @gets_through(trial, crew) { continue }
-    if @share_out(trial, streets[1..]) is some(rest) {
-      return [Call { at: @minute, street, crew }] + rest
+    if @gets_through(trial, crew) and @share_out(trial, streets[1..]) is some(rest) {
+      return [Call { at: world.now, street, crew }] + rest
     }
   }
 
@@ -91,7 +90,8 @@ fn Hindsight.share_out(self, world: World, streets: [Street]) -> List<Call>? {
 
 // Whether a crew would tip all that it lifts, and leave no streets but those of its own that it
 // left on the day.
-fn Hindsight.gets_through(self, world: World, crew: Crew) -> Bool {
-  outlook = world.outlook_given(@later, crew)
+fn Search.gets_through(self, world: World, crew: Crew) -> Bool {
+  later = @day[@day.partition_point(event => event.at <= world.now)..]
+  outlook = world.outlook_given(later, crew)
   outlook.load == 0 and outlook.left.all(street => street.crew == crew and @missed.has(street))
 }

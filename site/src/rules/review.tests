@@ -1,4 +1,5 @@
 import ./clock { at, day_end }
+import ./replay { replay }
 import ./shifts { Shift }
 
 fn review_of(shift: Shift) -> Review { review(shifts.record(shift)) }

@@ -158,12 +158,14 @@ fn World.stand_still(self, crew: Crew, job: Job, from: Int, until: Int) -> Span 
 
 fn World.begin_next_job(edit self, crew: Crew, now: Int) {
   job = Driver {
+    now,
+    blocked: @conditions.blocked_at(now),
     junction: @truck(crew).junction,
     load: @ledger.load(crew),
     round: @truck(crew).round,
     bins_left: @bins,
     conditions: @conditions,
-  }.next_job(now)
+  }.next_job()
 
   minutes = match job {
     :driving(road, _) => road.minutes
