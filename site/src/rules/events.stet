@@ -26,6 +26,11 @@ pub type News =
 
 pub data Event { at: Minute, news: News, note: Text = "" }
 
+// The supervisor's decision to hand a street to a crew.
+pub data Call { at: Minute, street: Street, crew: Crew }
+
+pub fn Call.event(self) -> Event { Event { at: @at, news: :handover(@street, @crew) } }
+
 pub data Blockage { lane: Lane, until: Int }
 
 pub data Conditions {

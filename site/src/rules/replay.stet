@@ -12,11 +12,14 @@ pub fn replay(day: [Event], minute: Minute) -> Replay {
 }
 
 fn play(known: [Event], minute: Minute) -> Replay {
-  heard = known.sorted_by(event => event.at)
-  var world = World(), spans = List<Span>()
-  for event in heard {
+  var world = World(), heard = List<Event>(), spans = List<Span>()
+  for event in known.sorted_by(it => it.at) {
     spans.append(world.run_until(event.at))
+
+    // A handover that came to nothing isn't news.
+    if event.news is :handover(street, crew) and not world.can_hand_over(street, crew) { continue }
     world.hear(event.news)
+    heard.push(copy event)
   }
 
   spans.append(world.run_until(minute))

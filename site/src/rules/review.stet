@@ -1,15 +1,11 @@
 // The morning after. Unlike a forecast, a review knows how the day really went, and it searches for
 // the last minutes at which a handover would have worked.
 import ./clock { Minute }
-import ./events { Event }
+import ./events { Call, Event }
 import ./forecast { Forecast, Status }
 import ./replay { every_minute }
 import ./town { Crew, Street }
 import ./world { World }
-
-pub data Call { at: Minute, street: Street, crew: Crew }
-
-pub fn Call.event(self) -> Event { Event { at: @at, news: :handover(@street, @crew) } }
 
 // `last_call` is the latest handover that would have saved this street by itself.
 pub data Miss { street: Street, last_call: Call? }

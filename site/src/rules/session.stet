@@ -1,0 +1,89 @@
+// Where the supervisor is in a replay, and the calls that she's trying. The calls are kept beside
+// the recorded day, and never in it.
+import ./clock { Minute, day_end, day_start }
+import ./events { Call, Event }
+import ./scene { Scene }
+import ./shifts { Shift }
+import ./town { Crew, Street }
+
+pub type Session {
+  pub readonly shift: Shift,
+  pub readonly minute: Minute = day_start,
+  pub readonly calls: List<Call> = [],
+}
+
+pub fn Session.new(shift: Shift) -> Session { Session { shift } }
+
+pub fn Session.recorded(self) -> Scene { Scene(shifts.record(@shift), @minute) }
+
+pub fn Session.tried(self) -> Scene { Scene(@tried_day(), @minute) }
+
+pub fn Session.tried_day(self) -> List<Event> {
+  shifts.record(@shift) + @calls.map(call => call.event())
+}
+
+// Playing, skipping and rewinding all come through here.
+pub fn Session.go_to(edit self, minute: Int) {
+  claim identical(self, Session { ..old self, minute: @minute })
+  claim if day_start <= minute <= day_end { @minute == minute }
+
+  @minute = minute.clamp(day_start, day_end)
+}
+
+// This replaces any call about the same street from this minute on.
+pub fn Session.hand_over(edit self, street: Street, crew: Crew) {
+  claim @shift == old @shift and identical(@recorded(), old @recorded())
+  claim @calls.has(Call { at: @minute, street, crew })
+  claim every call in old @calls { call.street == street or @calls.has(call) }
+
+  now = @minute
+  @calls.retain(call => call.street != street or call.at < now)
+  @calls.push(Call { at: now, street, crew })
+  @calls.sort_by(call => call.at)
+}
+
+pub fn Session.set_calls(edit self, take calls: List<Call>) {
+  claim @shift == old @shift and identical(@recorded(), old @recorded())
+
+  @calls = calls
+}
+
+// The recorded day looks the same whatever calls are being tried.
+pub proof fn calls_leave_the_record_alone(one: Session, other: Session) {
+  require one.shift == other.shift and one.minute == other.minute
+  claim identical(one.recorded(), other.recorded())
+}
+
+// A call can't change what came before it, even in her own version.
+pub proof fn calls_leave_the_past_alone(session: Session) {
+  require every call in session.calls { call.at > session.minute }
+  claim if session.tried() returns tried and session.recorded() returns recorded {
+    identical(tried, recorded)
+  }
+
+  record = shifts.record(session.shift)
+  handovers = session.calls.map(call => call.event())
+  filter_join(record, handovers, event => event.at <= session.minute)
+  filter_none(handovers, event => event.at <= session.minute)
+  scene.forecasts_use_only_the_past(session.tried_day(), record, session.minute)
+}
+
+// A minute looks the same, in both versions, whichever minutes were visited on the way to it.
+pub proof fn the_way_there_leaves_no_trace(start: Session, stops: [Int], minute: Minute) {
+  claim identical(visit(start, stops, minute).recorded(), visit(start, [], minute).recorded())
+  claim identical(visit(start, stops, minute).tried(), visit(start, [], minute).tried())
+}
+
+fn visit(start: Session, stops: [Int], last: Minute) -> Session {
+  claim identical(result, Session { ..start, minute: last })
+
+  var session = copy start
+  for stop in stops {
+    invariant session.shift == start.shift and identical(session.calls, start.calls)
+
+    session.go_to(stop)
+  }
+
+  session.go_to(last)
+  session
+}

@@ -1,0 +1,26 @@
+import ./clock { at }
+
+test "the clock stops at each end of the day" {
+  var session = Session(:hose)
+  session.go_to(at(23, 0))
+  expect session.minute == at(15, 30)
+  session.go_to(-5)
+  expect session.minute == at(6, 30)
+}
+
+test "making a call earlier replaces the later one, and keeps those about other streets" {
+  var session = Session(:hose)
+  session.go_to(at(13, 0))
+  session.hand_over(:weir_lane, :birch)
+  session.hand_over(:well_street, :cedar)
+  session.go_to(at(11, 0))
+  session.hand_over(:weir_lane, :damson)
+
+  expect session.calls == [
+    Call { at: at(11, 0), street: :weir_lane, crew: :damson },
+    Call { at: at(13, 0), street: :well_street, crew: :cedar },
+  ]
+  session.go_to(day_end)
+  expect session.tried().world.uncollected().size == 9
+  expect session.recorded().world.uncollected().size == 11
+}
