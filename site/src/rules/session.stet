@@ -8,10 +8,11 @@ import ./town { Crew, Street }
 
 pub type Session {
   pub readonly shift: Shift,
-  pub readonly minute: Minute = day_start,
+  pub readonly minute: Minute = day_end,
   pub readonly calls: List<Call> = [],
 }
 
+// A session opens on how the day ended, which is all that she knows at first.
 pub fn Session.new(shift: Shift) -> Session { Session { shift } }
 
 pub fn Session.recorded(self) -> Scene { Scene(shifts.record(@shift), @minute) }

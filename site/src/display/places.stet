@@ -1,0 +1,70 @@
+// Where things go on the map.
+import ../rules/town { Crew, Junction, Street }
+import ../rules/world { World }
+
+pub data Point { x: F64, y: F64 }
+
+// A truck's place, and the way that it faces in degrees.
+pub data Pose { point: Point, angle: F64 }
+
+pub fn along(from: Junction, to: Junction, part: F64) -> Point {
+  Point { x: F64(from.x) + F64(to.x - from.x) * part, y: F64(from.y) + F64(to.y - from.y) * part }
+}
+
+fn heading(from: Junction, to: Junction) -> F64 {
+  F64(to.y - from.y).atan2(F64(to.x - from.x)).to_degrees().round()
+}
+
+// The slant of a name that's written along a road, and isn't upside down.
+pub fn label_angle(from: Junction, to: Junction) -> F64 {
+  angle = heading(from, to)
+  if angle >= 90.0 { angle - 180.0 } else if angle < -90.0 { angle + 180.0 } else { angle }
+}
+
+// These streets' names would run into a neighbor's on the usual side.
+pub const named_below: List<Street> = [:herons_reach, :bargemen_way, :pilgrims_way]
+
+pub fn short_name(street: Street) -> Text {
+  street.label.replace(" Street", " St").replace(" Road", " Rd").replace(" Lane", " Ln")
+}
+
+// `glide` is the part of the next minute that has played, which keeps the trucks from jerking.
+pub fn truck_pose(world: World, crew: Crew, glide: F64) -> Pose {
+  truck = world.truck(crew)
+  moved = if world.job(crew) == :broken_down { 0.0 } else { glide }
+  part = min((F64(truck.stint.done) + moved) / F64(max(truck.stint.minutes, 1)), 1.0)
+  from = match truck.stint.job {
+    :driving(road, _) => road.from
+    :lifting(_, start, _) => start
+    :tipping | :waiting | :parked | :broken_down => return standing_pose(truck.junction, crew)
+  }
+
+  Pose { point: along(from, truck.junction, part), angle: heading(from, truck.junction) }
+}
+
+// The depot and the tip have a bay for each truck.
+fn standing_pose(junction: Junction, crew: Crew) -> Pose {
+  var x = junction.x, y = junction.y
+  if junction is :depot | :tip {
+    x += Int(crew) % 2 * 40 - 20
+    y += Int(crew) / 2 * 24 - 6
+  }
+
+  Pose { point: Point { x: F64(x), y: F64(y) }, angle: 0.0 }
+}
+
+// The two ends of the stretch of a street whose bins are still full.
+pub fn stretch_left(world: World, street: Street) -> (Point, Point) {
+  var start = street.from
+  if world.holder(street) is some(crew)
+      and world.truck(crew).stint.job is :lifting(current, from, _) {
+    if current == street { start = from }
+  }
+
+  end = street.other_end(start)
+  done = 1.0 - F64(world.bins_left(street)) / F64(street.bins)
+  (along(start, end, done), along(start, end, 1.0))
+}
+
+expect label_angle(:b3, :a3) == 0.0 and label_angle(:b1, :b2) == -90.0
+expect label_angle(:e2, :d3) == -45.0
