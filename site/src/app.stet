@@ -1,8 +1,9 @@
 import widgets/tabs
+import widgets/tooltips
 import ./desk
-import ./rules/clock
 import ./rules/shifts { Shift }
 import ./views/board { Board }
+import ./views/transport { Transport }
 
 view Page() {
   <div class="wall dark">
@@ -12,14 +13,8 @@ view Page() {
         <Board id="recorded" scene={desk.recorded} title="As recorded"/>
       </main>
     </tabs.Panel>
-    <input
-      type="range"
-      aria-label="Time of day"
-      min={clock.day_start}
-      max={clock.day_end}
-      value={desk.current.minute}
-      on.input={desk.go_to(value)}
-    />
+    <Transport/>
+    <tooltips.Tooltips/>
   </div>
 }
 

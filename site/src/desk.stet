@@ -1,13 +1,75 @@
 // The page's state. Each shift has its own session, so she can leave one and come back to it.
+import ./rules/clock
 import ./rules/session { Session }
 import ./rules/shifts { Shift }
+
+pub table Speed | label: Str | minutes_a_second: F64 {
+  slow          | "Slow"     | 2.0
+  normal        | "Normal"   | 8.0
+  fast          | "Fast"     | 30.0
+}
 
 pub var shift = Shift.hose
 var sessions: List<Session> = Shift.all.map(it => Session(it))
 
+pub var is_playing = false
+pub var speed = Speed.normal
+
+// The part of the next minute that has played. It's 0 whenever the replay stands still, so that a
+// minute looks the same however she came to it.
+pub var glide = 0.0
+
 pub live current = @sessions[Int(@shift)]
 pub live recorded = @current.recorded()
 
-pub fn open(next: Shift) { @shift = next }
+pub fn open(next: Shift) {
+  pause()
+  @shift = next
+}
 
-pub fn go_to(minute: Int) { @sessions[Int(@shift)].go_to(minute) }
+pub fn go_to(minute: Int) {
+  pause()
+  @sessions[Int(@shift)].go_to(minute)
+}
+
+pub fn skip(minutes: Int) { go_to(@current.minute + minutes) }
+
+pub fn play() {
+  if @current.minute == clock.day_end { go_to(clock.day_start) }
+  @is_playing = true
+}
+
+pub fn pause() {
+  @is_playing = false
+  @glide = 0.0
+}
+
+pub fn play_or_pause() {
+  if @is_playing { pause() } else { play() }
+}
+
+pub fn set_speed(next: Speed) { @speed = next }
+
+task run_the_clock {
+  run while @is_playing
+
+  var last_frame = await Window.next_frame()
+  loop {
+    now = await Window.next_frame()
+
+    // A hidden tab gets no frames, and shouldn't leap ahead when it's shown again.
+    advance(min(now - last_frame, 250.0) / 1000.0 * @speed.minutes_a_second)
+    last_frame = now
+  }
+}
+
+fn advance(minutes: F64) {
+  played = @glide + minutes
+  whole = played.floor().to_int() else panic("a frame is short")
+  @glide = played - played.floor()
+  if whole == 0 { return }
+
+  next = @current.minute + whole
+  @sessions[Int(@shift)].go_to(next)
+  if next >= clock.day_end { pause() }
+}

@@ -1,0 +1,57 @@
+import test_tabs { becomes_true, role, wait }
+import ./helpers { board_picture, clock_on, open_at, scrub_to }
+
+with test_tabs
+
+test "a minute looks the same whether it was played, skipped or rewound to" {
+  tab = open_at(11, 50)
+  tab.click("Play")
+  expect becomes_true(10s, () => clock_on(tab) == "12:15")
+  wait(50ms)
+  tab.click("Pause")
+  expect clock_on(tab) == "12:15"
+  played = (tab.screen(), board_picture(tab, "recorded"))
+
+  scrub_to(tab, 12, 0)
+  expect board_picture(tab, "recorded") != played.1
+  tab.click("Forward 15 minutes")
+  expect (tab.screen(), board_picture(tab, "recorded")) == played
+
+  scrub_to(tab, 15, 30)
+  scrub_to(tab, 12, 16)
+  tab.click("Back 1 minute")
+  expect (tab.screen(), board_picture(tab, "recorded")) == played
+}
+
+test "playing stops at the end of the day, and then starts from the morning" {
+  tab = open_at(15, 20)
+  tab.click("Play")
+  wait(3s)
+  expect clock_on(tab) == "15:30"
+  tab.click("Play")
+  wait(1080ms)
+  expect clock_on(tab) == "06:38"
+  tab.click("Fast")
+  wait(1s)
+  expect clock_on(tab) == "07:08"
+}
+
+test "scrubbing pauses the replay" {
+  tab = open_at(9, 0)
+  tab.click("Play")
+  wait(1s)
+  scrub_to(tab, 7, 0)
+  wait(1s)
+  expect clock_on(tab) == "07:00" and tab.is_visible("Play")
+}
+
+test "each shift keeps its own place, and changing shift pauses" {
+  tab = open_at(9, 0)
+  tab.click("Play")
+  tab.click(role(:tab, "Tuesday Bridge strike"))
+  wait(1s)
+  expect clock_on(tab) == "15:30"
+  tab.click(role(:tab, "Monday Burst hose"))
+  wait(1s)
+  expect clock_on(tab) == "09:00"
+}
