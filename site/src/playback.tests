@@ -1,4 +1,4 @@
-import test_tabs { becomes_true, role, wait }
+import test_tabs { becomes_true, css, role, wait }
 import ./helpers { board_picture, clock_on, open_at, scrub_to }
 
 with test_tabs
@@ -54,4 +54,15 @@ test "each shift keeps its own place, and changing shift pauses" {
   tab.click(role(:tab, "Monday Burst hose"))
   wait(1s)
   expect clock_on(tab) == "09:00"
+}
+
+test "a truck glides within a minute, and a pause puts it back on the minute" {
+  tab = open_at(6, 45)
+  tab.click("Slow")
+  tab.click("Play")
+  wait(300ms)
+  expect clock_on(tab) == "06:45"
+  expect tab.attribute(css(".truck.crew-alder"), "transform") != "translate(125.0 270.0)"
+  tab.click("Pause")
+  expect tab.attribute(css(".truck.crew-alder"), "transform") == "translate(125.0 270.0)"
 }

@@ -1,4 +1,5 @@
 import extra/zoomable { Zoomable }
+import ../desk
 import ../display/places
 import ../rules/events { Blockage }
 import ../rules/scene { Scene }
@@ -66,7 +67,7 @@ view Barrier(blockage: Blockage) {
 }
 
 view TruckMarker(world: World, crew: Crew) {
-  pose = places.truck_pose(world, crew, 0.0)
+  pose = places.truck_pose(world, crew, desk.glide)
 
   <g
     class="truck crew-{crew.name}"
