@@ -40,3 +40,6 @@ body { background: var(--wall); color: var(--text); font-variant-numeric: tabula
   letter-spacing: 0.12em;
   text-transform: uppercase;
 }
+
+.band-trip { background: #e4ecf52b }
+.band-stop { background: repeating-linear-gradient(135deg, #e4ecf530 0 1.5px, transparent 1.5px 6px) }

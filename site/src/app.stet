@@ -3,6 +3,7 @@ import widgets/tooltips
 import ./desk
 import ./rules/shifts { Shift }
 import ./views/board { Board }
+import ./views/feed_list { FeedList }
 import ./views/transport { Transport }
 
 view Page() {
@@ -12,6 +13,9 @@ view Page() {
       <main>
         <Board id="recorded" scene={desk.recorded} title="As recorded"/>
       </main>
+      <aside>
+        <FeedList scene={desk.recorded} title="Feed"/>
+      </aside>
     </tabs.Panel>
     <Transport/>
     <tooltips.Tooltips/>

@@ -1,6 +1,6 @@
 import test_tabs { BrowserTab, css, open_tab }
 import ./rules/clock { at }
-import ./rules/town { Crew, Street }
+import ./rules/town { Crew }
 
 pub fn scrub_to(tab: BrowserTab, hour: Int, minute: Int) {
   tab.type("Time of day", "{at(hour, minute)}")
@@ -15,10 +15,13 @@ pub fn open_at(hour: Int, minute: Int) -> BrowserTab {
 pub fn clock_on(tab: BrowserTab) -> Text { tab.texts(css(".clock")).join("") }
 
 // A board's words and figures, with the place of each truck and the color of each street.
-pub fn board_picture(tab: BrowserTab, id: Str) -> List<Text?> {
-  words: List<Text?> = [tab.texts(css("#{id} :is(.tally, .weights, .body)")).join("\n")]
-  trucks = Crew.all.map(crew => tab.attribute(css("#{id} .truck.crew-{crew.name}"), "transform"))
-  streets =
-    Street.all.map(street => tab.attribute(css("#{id} [data-street={street.name}]"), "class"))
-  words + trucks + streets
+pub fn board_picture(tab: BrowserTab, id: Str) -> List<Text> {
+  parts = [
+    ".tally", ".weights", ".strips", ".street.status-on_course", ".street.status-amber",
+    ".street.status-red",
+  ]
+  words = parts.map(part => tab.texts(css("#{id} {part}")).join(", "))
+  trucks =
+    Crew.all.filter_map(crew => tab.attribute(css("#{id} .truck.crew-{crew.name}"), "transform"))
+  words + trucks
 }

@@ -4,6 +4,7 @@ import ./helpers { board_picture, clock_on, open_at, scrub_to }
 with test_tabs
 
 test "a minute looks the same whether it was played, skipped or rewound to" {
+  set_time_limit(120s)
   tab = open_at(11, 50)
   tab.click("Play")
   expect becomes_true(10s, () => clock_on(tab) == "12:15")

@@ -10,6 +10,8 @@ pub fn Scale.percent(self, minute: Int) -> F64 {
   F64((minute.clamp(@from, @until) - @from) * 10_000 / (@until - @from)) / 100.0
 }
 
-pub fn Scale.width(self, from: Int, until: Int) -> F64 { @percent(until) - @percent(from) }
+pub fn Scale.width(self, from: Int, until: Int) -> F64 {
+  @percent(min(until, @until) - from + @from)
+}
 
 expect whole_day.percent(clock.at(11, 0)) == 50.0 and whole_day.percent(clock.at(23, 0)) == 100.0

@@ -2,6 +2,7 @@
 import ../rules/forecast { Status }
 import ../rules/scene { Scene }
 import ./town_map { TownMap }
+import ./truck_strips { TruckStrips }
 
 pub view Board(scene: Scene, title: Str, ...section) {
   <section class="board panel" aria-label={title} ...>
@@ -17,6 +18,7 @@ pub view Board(scene: Scene, title: Str, ...section) {
     </header>
     <div class="body">
       <TownMap scene={scene} label="Map: {title}"/>
+      <TruckStrips scene={scene}/>
     </div>
   </section>
 }

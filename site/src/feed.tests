@@ -1,0 +1,34 @@
+import test_tabs { css }
+import ./helpers { clock_on, open_at, scrub_to }
+
+with test_tabs
+
+test "the feed starts empty, and reports each street as it's finished" {
+  tab = open_at(6, 52)
+  expect tab.is_visible("Nothing has come over the radio yet.")
+  scrub_to(tab, 6, 54)
+  expect tab.texts(css(".feed li")) == [
+    "06:54 Alder cleared Bailey Road 71 bins lifted, 994 kg",
+    "06:53 Cedar cleared Sheep Street 66 bins lifted, 924 kg",
+  ]
+}
+
+test "without the lifts, it has just the news and tickets so far" {
+  tab = open_at(9, 55)
+  tab.click("Bin lifts")
+  expect tab.texts(css(".feed li b")) == [
+    "Cedar tipped 9,142 kg",
+    "Queue of 8 min at the tip",
+    "Alder broken down until 11:00",
+    "Alder broken down until 09:50",
+    "Clover Road is open again",
+    "Alder broken down until 08:30",
+    "Clover Road blocked until 08:20",
+  ]
+}
+
+test "an entry takes the replay to its minute" {
+  tab = open_at(12, 0)
+  tab.click(css(".feed .kind-blockage button"))
+  expect clock_on(tab) == "07:12"
+}

@@ -1,0 +1,57 @@
+import test_tabs { css, role }
+import ./helpers { open_at, scrub_to }
+
+with test_tabs
+
+// On a quiet day Alder would finish at 12:39. It stops at 07:41, and each estimate adds its delay.
+test "the projected finish slips with each estimate, and no sooner" {
+  tab = open_at(7, 40)
+  prospect = css(".strip.crew-alder .prospect > *")
+  expect tab.texts(prospect) == ["Finish 12:39", "1 h 51 to spare"]
+  scrub_to(tab, 7, 41)
+  expect tab.texts(prospect) == ["Finish 13:28", "1 h 02 to spare"]
+  scrub_to(tab, 8, 26)
+  expect tab.texts(prospect) == ["Finish 14:48", "18 min late, 1 street short"]
+  expect tab.texts(css(".strip.late .doing")) == ["Stopped until 09:50"]
+
+  // 14:48 is 498 minutes along a strip of 630.
+  expect tab.attribute(css(".strip.crew-alder .finish"), "style") == "left: 79.04%;"
+  scrub_to(tab, 12, 10)
+  expect tab.texts(prospect) == ["Won't finish", "11 streets short"]
+  scrub_to(tab, 14, 31)
+  expect tab.texts(prospect) == ["Didn't finish", "11 streets short"]
+  expect tab.texts(css(".strip.crew-cedar .prospect > *")) == ["Finished 12:17", "2 h 13 to spare"]
+}
+
+test "each strip shows its own truck's work and load" {
+  tab = open_at(6, 50)
+  expect tab.texts(css(".strip .doing")) == [
+    "Lifting on Bailey Road",
+    "Lifting on Mill Lane",
+    "Lifting on Sheep Street",
+    "Lifting on Quay Street",
+  ]
+  expect tab.texts(css(".strip .load")) == ["784 kg", "280 kg", "784 kg", "280 kg"]
+  expect tab.attribute(css(".crew-alder .so-far"), "points") == "390,100 393,100 396,100 410,93"
+}
+
+// Cedar's tickets are at 09:55 and 12:27, each after 22 minutes of driving and 10 of unloading.
+test "trips to unload are drawn where they happen, whether past or projected" {
+  // At 10:00 there's a queue of 8 minutes, and nobody knows yet that it will clear.
+  (hour, width) = each((7, 5.07), (10, 6.34), (15, 5.07))
+  tab = open_at(hour, 0)
+  trips = ".crew-cedar .band-trip"
+  expect tab.count(css(trips)) == 2
+  expect tab.attribute(css("{trips}:nth-child(1)"), "style") == "left: 27.46%; width: 5.07%;"
+  expect tab.attribute(css("{trips}:nth-child(2)"), "style") == "left: 51.58%; width: {width}%;"
+}
+
+test "an early closing shows only once it has been announced" {
+  tab = open_at(7, 0)
+  tab.click(role(:tab, "Thursday Gale warning"))
+  scrub_to(tab, 12, 14)
+  expect tab.is_visible("Tip closes 14:30")
+  scrub_to(tab, 12, 15)
+  expect tab.is_visible("Tip closes 13:00")
+  expect tab.attribute(css(".crew-damson .closing"), "x1") == "780"
+}

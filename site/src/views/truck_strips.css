@@ -1,0 +1,38 @@
+.strips { display: grid; grid-template-columns: 70px 96px minmax(0, 1fr) 176px; gap: 4px 10px; padding: 5px 14px 10px; border-top: 1px solid var(--line) }
+.axis { grid-column: 3; position: relative; height: 15px; color: var(--dim); font-size: 11px }
+.axis > * { position: absolute; translate: -50%; white-space: nowrap }
+.axis strong { color: var(--text) }
+
+.strip { grid-column: 1 / -1; display: grid; grid-template: "name load chart prospect" 1fr "doing doing chart prospect" 1fr; grid-template-columns: subgrid; row-gap: 0; height: clamp(32px, 4.4vh, 60px); line-height: 1.2 }
+h3, p { margin: 0; font-size: 12px; line-height: 1.25; white-space: nowrap }
+h3 { grid-area: name; align-self: end; color: var(--crew); font-size: 14px }
+.load { grid-area: load; align-self: end; text-align: end; font-size: 13px }
+.doing { grid-area: doing; color: var(--dim) }
+.prospect { grid-area: prospect; display: grid; align-content: center; color: var(--dim) }
+.prospect b { color: var(--text); font-size: 13px; font-weight: 600 }
+.late .prospect b { color: var(--red) }
+
+.chart { grid-area: chart; position: relative; background: #121b27 }
+svg, .band { position: absolute; top: 0; height: 100% }
+svg { width: 100% }
+svg * { vector-effect: non-scaling-stroke }
+polyline { fill: none; stroke: var(--crew); stroke-width: 1.5; stroke-linejoin: round }
+.projected { stroke-dasharray: 2 3; opacity: 0.8 }
+.filled { fill: var(--crew); opacity: 0.28 }
+.shut { fill: var(--red); opacity: 0.09 }
+.closing { stroke: var(--red); stroke-width: 1.5 }
+.now { stroke: var(--text) }
+.finish { position: absolute; top: 50%; width: 9px; height: 9px; translate: -50% -50%; rotate: 45deg; background: var(--text); outline: 2px solid var(--panel) }
+.late .finish { background: var(--red) }
+
+@container board (width < 720px) {
+  .strips { grid-template-columns: 58px 66px minmax(0, 1fr) 136px; column-gap: 8px; padding-inline: 10px }
+  .doing, .prospect { font-size: 11px }
+}
+
+@media (width < 540px) {
+  .strips { grid-template-columns: 58px 62px minmax(0, 1fr) 92px; column-gap: 6px }
+  .strip { height: auto; min-height: 32px }
+  .doing, .prospect { white-space: normal }
+  .axis span { display: none }
+}
