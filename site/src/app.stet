@@ -4,6 +4,7 @@ import ./desk
 import ./rules/shifts { Shift }
 import ./views/board { Board }
 import ./views/feed_list { FeedList }
+import ./views/street_panel { StreetPanel }
 import ./views/transport { Transport }
 
 view Page() {
@@ -12,9 +13,16 @@ view Page() {
     <tabs.Panel id="shifts" class="room">
       <main>
         <Board id="recorded" scene={desk.recorded} title="As recorded"/>
+        if desk.is_trying {
+          <Board id="tried" scene={desk.working} title="Your version"/>
+        }
       </main>
       <aside>
-        <FeedList scene={desk.recorded} title="Feed"/>
+        <StreetPanel/>
+        <FeedList
+          scene={desk.working}
+          title={if desk.is_trying { "Feed: your version" } else { "Feed" }}
+        />
       </aside>
     </tabs.Panel>
     <Transport/>

@@ -2,6 +2,7 @@
 import ./rules/clock
 import ./rules/session { Session }
 import ./rules/shifts { Shift }
+import ./rules/town { Crew, Street }
 
 pub table Speed | label: Str | minutes_a_second: F64 {
   slow          | "Slow"     | 2.0
@@ -19,12 +20,32 @@ pub var speed = Speed.normal
 // minute looks the same however she came to it.
 pub var glide = 0.0
 
+pub var selected: Street? = none
+
 pub live current = @sessions[Int(@shift)]
 pub live recorded = @current.recorded()
+pub live is_trying = not @current.calls.is_empty()
+
+// The version that she's working on, which is the recorded one until she makes a call.
+pub live working = if @is_trying { @current.tried() } else { @recorded }
 
 pub fn open(next: Shift) {
   pause()
   @shift = next
+  @selected = none
+}
+
+// Choosing a street pauses, so that the crews' answers hold still while she reads them.
+pub fn select(street: Street) {
+  pause()
+  @selected = street
+}
+
+pub fn deselect() { @selected = none }
+
+pub fn hand_over(street: Street, crew: Crew) {
+  pause()
+  @sessions[Int(@shift)].hand_over(street, crew)
 }
 
 pub fn go_to(minute: Int) {

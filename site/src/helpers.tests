@@ -25,3 +25,8 @@ pub fn board_picture(tab: BrowserTab, id: Str) -> List<Text> {
     Crew.all.filter_map(crew => tab.attribute(css("#{id} .truck.crew-{crew.name}"), "transform"))
   words + trucks
 }
+
+pub fn hand_over(tab: BrowserTab, street: Str, crew: Str) {
+  tab.click(css("#recorded [data-street={street}] text"))
+  tab.click("Hand over to {crew}")
+}

@@ -1,4 +1,6 @@
 .board { display: grid; grid-template: auto minmax(0, 1fr) / minmax(0, 1fr); container: board / inline-size; overflow: hidden }
+#tried { border-color: #56718f }
+#tried header { background: #1a2636 }
 
 header { display: flex; flex-wrap: wrap; align-items: baseline; gap: 2px 24px; padding: 9px 14px; border-bottom: 1px solid var(--line) }
 h2 { margin: 0; font-size: 15px }

@@ -6,6 +6,11 @@ text { text-anchor: middle }
 .street text { fill: #b9c7d8; font-size: 14px }
 .street .houses { stroke: #182434; stroke-width: 9; stroke-dasharray: 10 4; stroke-linecap: butt }
 .junction { fill: var(--panel); stroke: #4b607a; stroke-width: 2; pointer-events: none }
+.street { cursor: pointer }
+.target { stroke: transparent; stroke-width: 26 }
+.street:hover .target { stroke: #ffffff1c }
+.street.selected .target { stroke: #ffffff40 }
+.street.selected text { fill: #fff }
 .emptied { stroke: var(--done); stroke-width: 4 }
 .full { stroke: color-mix(in srgb, var(--crew) 70%, var(--panel)); stroke-width: 7 }
 .glow { stroke-width: 18; opacity: 0.16 }

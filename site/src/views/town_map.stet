@@ -27,6 +27,7 @@ pub view TownMap(scene: Scene, label: Str) {
   </div>
 }
 
+// A keyboard reaches the streets through "Find a street", which saves it a tab stop for each.
 view StreetLine(scene: Scene, street: Street) {
   live status = scene.forecast.status(street)
   live crew = scene.world.holder(street) else street.crew
@@ -37,7 +38,14 @@ view StreetLine(scene: Scene, street: Street) {
   angle = places.label_angle(from, to)
   side = if places.named_below.has(street) { 1 } else { -1 }
 
-  <g class="street status-{@status.name} crew-{@crew.name}" data-street={street.name}>
+  <g
+    class="street status-{@status.name} crew-{@crew.name}"
+    class.selected={desk.selected == street}
+    role="presentation"
+    data-street={street.name}
+    on.click={desk.select(street)}
+  >
+    <line class="target" x1={from.x} y1={from.y} x2={to.x} y2={to.y}/>
     <line class="emptied" x1={from.x} y1={from.y} x2={to.x} y2={to.y}/>
     if @status != :collected {
       (start, end) = @stretch
