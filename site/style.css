@@ -43,3 +43,10 @@ body { background: var(--wall); color: var(--text); font-variant-numeric: tabula
 
 .band-trip { background: #e4ecf52b }
 .band-stop { background: repeating-linear-gradient(135deg, #e4ecf530 0 1.5px, transparent 1.5px 6px) }
+
+/* The card at the top of the side column, which says how a version of the day ends. */
+.summary { display: grid; gap: 6px; padding: 12px 14px; font-size: 13px }
+.summary p { margin: 0; line-height: 1.35 }
+.summary .headline { font-size: 22px; font-weight: 700; letter-spacing: -0.01em; line-height: 1.15 }
+.summary .choices { display: flex; flex-wrap: wrap; gap: 6px; margin-top: 4px }
+.summary .choices button { flex: 1 1 40% }

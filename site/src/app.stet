@@ -6,6 +6,7 @@ import ./views/board { Board }
 import ./views/feed_list { FeedList }
 import ./views/street_panel { StreetPanel }
 import ./views/transport { Transport }
+import ./views/trial_card { TrialCard }
 
 view Page() {
   <div class="wall dark">
@@ -18,6 +19,7 @@ view Page() {
         }
       </main>
       <aside>
+        if desk.is_trying { <TrialCard/> }
         <StreetPanel/>
         <FeedList
           scene={desk.working}

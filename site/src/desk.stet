@@ -1,5 +1,6 @@
 // The page's state. Each shift has its own session, so she can leave one and come back to it.
 import ./rules/clock
+import ./rules/events { Call }
 import ./rules/session { Session }
 import ./rules/shifts { Shift }
 import ./rules/town { Crew, Street }
@@ -48,6 +49,10 @@ pub fn hand_over(street: Street, crew: Crew) {
   @sessions[Int(@shift)].hand_over(street, crew)
 }
 
+pub fn set_calls(calls: [Call]) { @sessions[Int(@shift)].set_calls(calls) }
+
+pub fn take_back(call: Call) { set_calls(@current.calls.filter(other => other != call)) }
+
 pub fn go_to(minute: Int) {
   pause()
   @sessions[Int(@shift)].go_to(minute)
@@ -58,6 +63,11 @@ pub fn skip(minutes: Int) { go_to(@current.minute + minutes) }
 pub fn play() {
   if @current.minute == clock.day_end { go_to(clock.day_start) }
   @is_playing = true
+}
+
+pub fn play_from(minute: Int) {
+  go_to(minute)
+  play()
 }
 
 pub fn pause() {

@@ -1,0 +1,44 @@
+import test_tabs { css, wait }
+import ./helpers { clock_on, hand_over, open_at, scrub_to }
+
+with test_tabs
+
+test "a call that's a minute too late saves nothing, and making it earlier replaces it" {
+  tab = open_at(13, 35)
+  hand_over(tab, "keep_street", "Cedar")
+  expect tab.texts(css(".trial p")) == ["Still 11 missed"]
+
+  tab.click("Back 1 minute")
+  tab.click("Hand over to Cedar")
+  expect tab.texts(css(".trial p")) == ["10 missed, not 11", "Saves Keep Street."]
+  expect tab.texts(css(".call")) == ["13:34 Keep Street → Cedar"]
+}
+
+test "a bad call is shown with what it costs" {
+  tab = open_at(8, 0)
+  hand_over(tab, "silver_street", "Alder")
+  expect tab.texts(css(".trial p")) == ["12 missed, not 11", "Costs Silver Street."]
+}
+
+test "a call is marked when taking back another leaves it with nothing to do" {
+  tab = open_at(9, 0)
+  hand_over(tab, "weir_lane", "Damson")
+  scrub_to(tab, 9, 1)
+  tab.click("Hand over to Alder")
+  tab.click("Take back Weir Lane at 09:00")
+  expect tab.texts(css(".call")) == ["09:01 Weir Lane → Alder (no effect)"]
+  expect tab.count(css(".feed .kind-handover")) == 0
+
+  wait(1s)
+  tab.click("Take back Weir Lane at 09:01")
+  expect tab.count(css(".board")) == 1
+}
+
+test "both versions play from just before the first call, until the calls are cleared" {
+  tab = open_at(12, 30)
+  hand_over(tab, "weir_lane", "Birch")
+  tab.click("Play both")
+  expect clock_on(tab) == "12:20" and tab.is_visible("Pause")
+  tab.click("Clear my calls")
+  expect tab.count(css(".board")) == 1
+}
