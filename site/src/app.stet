@@ -7,6 +7,7 @@ import ./views/feed_list { FeedList }
 import ./views/street_panel { StreetPanel }
 import ./views/transport { Transport }
 import ./views/trial_card { TrialCard }
+import ./views/verdict_card { VerdictCard }
 
 view Page() {
   <div class="wall dark">
@@ -19,7 +20,7 @@ view Page() {
         }
       </main>
       <aside>
-        if desk.is_trying { <TrialCard/> }
+        if desk.is_trying { <TrialCard/> } else { <VerdictCard/> }
         <StreetPanel/>
         <FeedList
           scene={desk.working}

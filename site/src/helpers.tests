@@ -1,4 +1,4 @@
-import test_tabs { BrowserTab, css, open_tab }
+import test_tabs { BrowserTab, becomes_true, css, open_tab, role }
 import ./rules/clock { at }
 import ./rules/town { Crew }
 
@@ -29,4 +29,12 @@ pub fn board_picture(tab: BrowserTab, id: Str) -> List<Text> {
 pub fn hand_over(tab: BrowserTab, street: Str, crew: Str) {
   tab.click(css("#recorded [data-street={street}] text"))
   tab.click("Hand over to {crew}")
+}
+
+// Opens a shift, and waits for its review.
+pub fn open_reviewed(shift: Str) -> BrowserTab {
+  tab = open_tab("/")
+  tab.click(role(:tab, shift))
+  expect becomes_true(30s, () => tab.is_visible("Try the rescue"))
+  tab
 }

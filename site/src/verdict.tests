@@ -1,0 +1,35 @@
+import test_tabs { css }
+import ./helpers { clock_on, open_reviewed, scrub_to }
+
+with test_tabs
+
+test "Monday was lost at 12:19, and its rescue saves all eleven streets" {
+  tab = open_reviewed("Monday Burst hose")
+  expect tab.texts(css(".verdict .headline")) == ["The day was lost at 12:19"]
+  expect tab.has_text(css(".verdict"), "Birch, Cedar and Damson could have shared out all 11.")
+  expect tab.has_text(css(".verdict"), "The first warning came 3 h 53 earlier, at 08:26.")
+
+  tab.click("Try the rescue")
+  expect clock_on(tab) == "12:19" and tab.count(css(".call")) == 11
+  expect tab.texts(css(".trial p")) == ["All 11 streets saved"]
+  scrub_to(tab, 15, 30)
+  expect tab.texts(css("#tried .tally li")) == ["53 collected", "0 on course", "0 amber", "0 red"]
+  expect tab.texts(css("#recorded .tally .status-red")) == ["11 red"]
+}
+
+test "Thursday was lost before the wall could have known" {
+  tab = open_reviewed("Thursday Gale warning")
+  expect tab.has_text(css(".verdict"), "The first warning came 27 min too late, at 12:15.")
+  tab.click("Go to 11:48")
+  expect clock_on(tab) == "11:48"
+  expect tab.texts(css(".tally :is(.status-amber, .status-red)")) == ["0 amber", "0 red"]
+}
+
+// Three streets go amber at 12:15. Two have their last call at 12:16, and the other at 12:21.
+test "the scrubber shows how many streets were at risk through the day" {
+  tab = open_reviewed("Thursday Gale warning")
+  expect tab.attribute(css(".timeline .status-amber"), "points") == "735,0 735,3 930,3 930,0"
+  expect tab.attribute(css(".timeline .status-red"), "points")
+    == "737,0 737,2 742,2 742,3 930,3 930,0"
+  expect tab.attribute(css(".lost"), "style") == "left: 58.88%;"
+}
