@@ -4,7 +4,7 @@ import ./shifts { Shift }
 
 fn review_of(shift: Shift) -> Review { review(shifts.record(shift)) }
 
-// These tests replay whole days, and so share none of the search's short cuts.
+// These helpers replay whole days, and so share none of the search's short cuts.
 fn missed_with(shift: Shift, calls: [Call]) -> List<Street> {
   replay(shifts.record(shift) + calls.map(call => call.event()), day_end).world.uncollected()
 }
@@ -37,19 +37,44 @@ test "a last call saves its street, and no later handover does" {
   }
 }
 
-// Monday has too many streets to try in every way.
-test "a minute after a rescue, no way of sharing out the streets saves them all" {
-  shift = each(Shift.bridge, Shift.holiday, Shift.gale)
-  rescue = review_of(shift).rescue else panic("every shift can be saved")
-  for choice in 0..Crew.all.size.pow(rescue.calls.size) {
-    calls = List.filled_by(rescue.calls.size, index => Call {
-      at: rescue.at + 1,
-      street: rescue.calls[index].street,
-      crew: Crew.all[choice / Crew.all.size.pow(index) % Crew.all.size],
-    })
-
-    expect not saves(shift, calls)
+// Adds each set of missed streets that a crew could take, as a bit for each street. It builds
+// them up in every order, where the search tries just one.
+fn add_loads(search: Search, world: World, crew: Crew, taken: Int, edit loads: Set<Int>) {
+  if loads.has(taken) { return }
+  _ = loads.add(taken)
+  for index, street in search.missed {
+    if not world.can_hand_over(street, crew) { continue }
+    trial = world.with_handover(street, crew)
+    if search.gets_through(trial, crew) {
+      add_loads(search, trial, crew, taken | (1 << index), edit loads)
+    }
   }
+}
+
+fn can_all_be_saved(search: Search, minute: Int) -> Bool {
+  var covered = Set.of([0])
+  for crew in Crew.all {
+    var loads = Set<Int>(), together = Set<Int>()
+    add_loads(search, search.worlds[minute - clock.day_start], crew, 0, edit loads)
+    for others in covered {
+      for load in loads { _ = together.add(others | load) }
+    }
+
+    covered = together
+  }
+
+  covered.has((1 << search.missed.size) - 1)
+}
+
+test "at any minute after a rescue, no way of sharing out the streets saves them all" {
+  set_time_limit(120s)
+  shift = each(Shift.all)
+  rescue = review_of(shift).rescue else panic("every shift can be saved")
+  worlds = every_minute(shifts.record(shift))
+  missed = missed_with(shift, [])
+  search = Search { day: shifts.record(shift), worlds, missed }
+  expect can_all_be_saved(search, rescue.at)
+  for later in rescue.at + 1..=day_end { expect not can_all_be_saved(search, later) }
 }
 
 // The fitter gives up at 12:10. From the depot, Cedar needs 9 minutes to reach Keep Street, 18 for

@@ -7,10 +7,17 @@ pub data Stint { job: Job, minutes: Int, done: Int = 0 }
 
 // `junction` is where the truck will be when its stint ends, and `round` has the streets that it
 // has yet to finish.
-pub data Truck { junction: Junction, stint: Stint, round: List<Street>, last_at_tip: Int? = none }
+pub data Truck {
+  crew: Crew,
+  junction: Junction,
+  stint: Stint,
+  round: List<Street>,
+  last_at_tip: Int? = none,
+}
 
 pub fn Truck.new(crew: Crew) -> Truck {
   Truck {
+    crew,
     junction: :depot,
     stint: Stint { job: :parked, minutes: 0 },
     round: Street.all.filter(street => street.crew == crew),
@@ -44,9 +51,23 @@ pub fn Truck.give_up(edit self, street: Street) {
   @stint = Stint { job: :driving(road, :leaving), minutes: road.minutes, done }
 }
 
+// The crew plans the rest of its round afresh, with its own streets in their usual order. So if
+// it's given several streets at once, it doesn't matter which it hears of first.
+pub fn Truck.take_on(edit self, street: Street) {
+  claim is_permutation(@round, old @round + [street])
+
+  streets = (@round + [street]).sorted_by(other => (other.crew != @crew, Int(other)))
+  @round.clear()
+  for index, next in streets {
+    invariant is_permutation(@round, streets[..index])
+
+    if next.crew == @crew { @round.push(next) } else { @fit_in(next) }
+  }
+}
+
 // The street goes wherever in the round it adds the least driving. Of two such places it takes the
 // later, so that the crew's own streets come first.
-pub fn Truck.take_on(edit self, street: Street) {
+fn Truck.fit_in(edit self, street: Street) {
   claim is_permutation(@round, old @round + [street])
 
   var from = @junction, best_place = 0, least = Int.max_value()
@@ -72,4 +93,17 @@ test "a street is fitted in where the round passes it" {
   truck.take_on(:gas_street)
   truck.take_on(:bailey_road)
   expect truck.round == [:bailey_road, :mill_lane, :osier_walk, :lark_rise, :gas_street]
+}
+
+test "the order in which streets are given doesn't matter" (
+  crew: Crew,
+  one: Street,
+  other: Street,
+) {
+  var first = Truck { ..Truck(crew), round: [] }, second = copy first
+  first.take_on(one)
+  first.take_on(other)
+  second.take_on(other)
+  second.take_on(one)
+  expect first == second
 }
