@@ -1,9 +1,11 @@
 import widgets/tabs
 import widgets/tooltips
 import ./desk
+import ./hindsight
 import ./rules/shifts { Shift }
 import ./views/board { Board }
 import ./views/feed_list { FeedList }
+import ./views/last_calls { LastCalls }
 import ./views/street_panel { StreetPanel }
 import ./views/transport { Transport }
 import ./views/trial_card { TrialCard }
@@ -34,6 +36,8 @@ view Page() {
 }
 
 view Masthead() {
+  var shows_last_calls = false
+
   <header>
     <hgroup>
       <p class="eyebrow">"Wendlebury depot"</p>
@@ -51,5 +55,11 @@ view Masthead() {
         <span class="shift"><small>{shift.weekday}</small>" {shift.title}"</span>
       }
     </tabs.Tabs>
+    <div class="tools">
+      <button class="small" disabled={hindsight.found is none} on.click={desk.pause(); @shows_last_calls = true}>"Last calls"</button>
+    </div>
+    if @shows_last_calls and hindsight.found is some(review) {
+      <LastCalls review={review} on.close={@shows_last_calls = false}/>
+    }
   </header>
 }

@@ -1,4 +1,4 @@
-import test_tabs { css }
+import test_tabs { css, role }
 import ./helpers { clock_on, open_reviewed, scrub_to }
 
 with test_tabs
@@ -32,4 +32,32 @@ test "the scrubber shows how many streets were at risk through the day" {
   expect tab.attribute(css(".timeline .status-red"), "points")
     == "737,0 737,2 742,2 742,3 930,3 930,0"
   expect tab.attribute(css(".lost"), "style") == "left: 58.88%;"
+}
+
+// Birch and Damson are both back at the depot, but only Damson is a neighbor of Tanner Row.
+test "the last calls are listed in order of time, and trying one saves its street" {
+  tab = open_reviewed("Tuesday Bridge strike")
+  tab.click("Last calls")
+  cells = tab.texts(css(".last-calls tbody :is(td, th)")).filter(cell => not cell.is_empty())
+  expect cells.chunks(5).map(row => row.join(", ")) == [
+    "Tanner Row, 12:08, 13:13, Damson, Try it",
+    "Dyers Lane, 12:08, 13:14, Birch, Try it",
+    "Fish Street, 12:08, 13:16, Birch, Try it",
+    "Silver Street, 11:20, 13:18, Birch, Try it",
+  ]
+
+  // 11:20 is 290 minutes into a day of 540, and the street is amber for 119.
+  amber = css(".ribbon[data-street=silver_street] .status-amber")
+  expect tab.attribute(amber, "style") == "left: 53.7%; width: 22.03%;"
+
+  tab.click("Try Dyers Lane")
+  expect clock_on(tab) == "13:14" and tab.count(role(:dialog)) == 0
+  expect tab.texts(css(".trial p")) == ["3 missed, not 4", "Saves Dyers Lane."]
+}
+
+test "a red street leads back to its last call" {
+  tab = open_reviewed("Monday Burst hose")
+  tab.click("Keep Street")
+  tab.click("13:34")
+  expect clock_on(tab) == "13:34" and tab.has_text(css(".answers"), "Would finish 14:30, 0 min")
 }

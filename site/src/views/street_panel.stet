@@ -4,6 +4,7 @@ import text_search
 import widgets/combobox
 import ../desk
 import ../display/advice
+import ../hindsight
 import ../rules/clock { time_text }
 import ../rules/forecast
 import ../rules/town { Crew, Street }
@@ -86,7 +87,16 @@ view StreetCard(street: Street) {
         if crew != holder { <CrewAnswer street={street} crew={crew}/> }
       }
     </ul>
+    <LastCall street={street}/>
   }
+}
+
+view LastCall(street: Street) {
+  call = hindsight.found?.misses.first_where(miss => miss.street == street)?.last_call else return
+  <p class="hint">
+    "In hindsight, the recorded day's last call for it was at "
+    <button class="link" on.click={desk.go_to(call.at)}>{time_text(call.at)}</button>"."
+  </p>
 }
 
 // She may overrule a crew that has no room or time, to see what that would have cost.

@@ -46,7 +46,7 @@ view Chart(scene: Scene, crew: Crew) {
   (now, closing) = (scene.world.now, scene.world.conditions.closing)
 
   <div class="chart" aria-hidden="true">
-    for i, band in strips.bands(@past + projection.spans) key i {
+    for i, band in strips.bands(@past + copy projection.spans) key i {
       <span
         class="band band-{band.kind.name}"
         style.left="{strip_scale.percent(band.from)}%"
