@@ -9,14 +9,14 @@
   color: var(--text);
 }
 
-header { display: flex; align-items: center; gap: 8px 40px; padding: 0 4px }
+header { display: flex; align-items: center; gap: 8px 28px; padding: 0 4px }
 hgroup { display: grid; gap: 0 }
 h1 { margin: 0; font-size: 20px; line-height: 1.2; white-space: nowrap }
 .shifts { border: 0; box-shadow: none; margin: 0 }
 .shifts :global([role="tab"]) { height: auto; padding-block: 2px 6px }
 .shift { display: grid; text-align: start; line-height: 1.25 }
 .shift small { font-size: 11px; color: var(--dim) }
-.tools { display: flex; gap: 6px; margin-left: auto }
+.tools { display: flex; gap: 6px }
 
 .room { display: grid; grid-template: minmax(0, 1fr) / minmax(0, 1fr) clamp(300px, 22vw, 400px); gap: 10px; margin: 0; padding: 0 }
 main { display: grid; grid-auto-flow: column; grid-auto-columns: minmax(0, 1fr); gap: 10px; min-height: 0 }

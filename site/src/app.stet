@@ -1,10 +1,13 @@
+import widgets/shortcuts
 import widgets/tabs
 import widgets/tooltips
 import ./desk
 import ./hindsight
+import ./keys
 import ./rules/shifts { Shift }
 import ./views/board { Board }
 import ./views/feed_list { FeedList }
+import ./views/guide { Help, Legend }
 import ./views/last_calls { LastCalls }
 import ./views/street_panel { StreetPanel }
 import ./views/transport { Transport }
@@ -12,7 +15,9 @@ import ./views/trial_card { TrialCard }
 import ./views/verdict_card { VerdictCard }
 
 view Page() {
-  <div class="wall dark">
+  var listener = shortcuts.Listener()
+
+  <div class="wall dark" on.keydown={if @listener.press(event, keys.commands) is some(chosen) { keys.perform(chosen) }}>
     <Masthead/>
     <tabs.Panel id="shifts" class="room">
       <main>
@@ -36,8 +41,6 @@ view Page() {
 }
 
 view Masthead() {
-  var shows_last_calls = false
-
   <header>
     <hgroup>
       <p class="eyebrow">"Wendlebury depot"</p>
@@ -55,11 +58,27 @@ view Masthead() {
         <span class="shift"><small>{shift.weekday}</small>" {shift.title}"</span>
       }
     </tabs.Tabs>
-    <div class="tools">
-      <button class="small" disabled={hindsight.found is none} on.click={desk.pause(); @shows_last_calls = true}>"Last calls"</button>
-    </div>
-    if @shows_last_calls and hindsight.found is some(review) {
-      <LastCalls review={review} on.close={@shows_last_calls = false}/>
-    }
+    <Legend/>
+    <Tools/>
   </header>
+}
+
+type Sheet = last_calls | help
+
+view Tools() {
+  var sheet: Sheet? = none
+
+  fn show(chosen: Sheet) {
+    desk.pause()
+    @sheet = chosen
+  }
+
+  <div class="tools">
+    <button class="small" disabled={hindsight.found is none} on.click={show(:last_calls)}>"Last calls"</button>
+    <button class="small" on.click={show(:help)}>"Help"</button>
+  </div>
+  if @sheet == :help { <Help on.close={@sheet = none}/> }
+  if @sheet == :last_calls and hindsight.found is some(review) {
+    <LastCalls review={review} on.close={@sheet = none}/>
+  }
 }

@@ -1,0 +1,26 @@
+import widgets/shortcuts { Command }
+import ./desk
+import ./rules/clock
+
+pub type Action = play_or_pause | skip(Int) | go_to(Int) | close_street
+
+// Space is left to whichever button has the focus.
+pub live commands: List<Command<Action>> = [
+  Command { id: Action.play_or_pause, label: "Play or pause", keys: "p" },
+  Command { id: Action.skip(-1), label: "Back 1 minute", keys: "left" },
+  Command { id: Action.skip(1), label: "Forward 1 minute", keys: "right" },
+  Command { id: Action.skip(-15), label: "Back 15 minutes", keys: "shift+left" },
+  Command { id: Action.skip(15), label: "Forward 15 minutes", keys: "shift+right" },
+  Command { id: Action.go_to(clock.day_start), label: "Start of the day", keys: "home" },
+  Command { id: Action.go_to(clock.day_end), label: "End of the day", keys: "end" },
+  Command { id: Action.close_street, label: "Close the street", keys: "escape" },
+]
+
+pub fn perform(chosen: Action) {
+  match chosen {
+    :play_or_pause => desk.play_or_pause()
+    :skip(minutes) => desk.skip(minutes)
+    :go_to(minute) => desk.go_to(minute)
+    :close_street => desk.deselect()
+  }
+}

@@ -1,0 +1,34 @@
+// The key to the wall, and the longer explanation behind the Help button.
+import widgets/dialog
+import widgets/shortcuts
+import ../keys
+import ../rules/ledger
+import ../rules/routes
+
+pub view Legend() {
+  <ul class="legend" aria-label="Key">
+    <li><i class="amber"></i>"A neighbor can still take it"</li>
+    <li><i class="red"></i>"No neighbor can"</li>
+    <li><i class="band-trip"></i>"Trip to unload"</li>
+    <li><i class="band-stop"></i>"Stopped"</li>
+    <li><i class="projected"></i>"Forecast load"</li>
+    <li><i class="finish"></i>"Finish"</li>
+  </ul>
+}
+
+pub view Help(on.close) {
+  <dialog.Dialog class="help" aria-label="How the replay works" on.close={on.close()}>
+    <header>
+      <h2>"How the replay works"</h2>
+      <button class="small" on.click={on.close()}>"Close"</button>
+    </header>
+    <div class="parts">
+      <div>
+        <p><b>"The wall knows only what had been heard by then. "</b>"It believes each estimate until that's corrected. A street that its crew is set to miss is amber while a neighbor could take it and lose none of its own, and red once none could."</p>
+        <p><b>"Try another call. "</b>"Pause, pick a street and hand it over. Your version plays beside the recorded one and meets the same troubles. The record never changes."</p>
+        <p><b>"The crews' rules. "</b>"A truck holds {ledger.capacity_kg.with_commas()} kg, and starts a street only if it can get all of it to the tip by closing. A round finishes when its last load reaches the tip. A neighbor is a crew whose round comes within {routes.neighbor_minutes} minutes of the street."</p>
+      </div>
+      <shortcuts.Sheet commands={keys.commands}/>
+    </div>
+  </dialog.Dialog>
+}
