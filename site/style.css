@@ -3,6 +3,8 @@
 @palette { color: #4d9fe0; gray: cool; buttons: ink }
 
 :root {
+  /* On a small screen, the transport covers this much of the window. */
+  scroll-padding-bottom: 150px;
   --radius: 6px;
   --font-size: 14px;
   --wall: #070b11;
@@ -15,6 +17,9 @@
   --amber: #ffb224;
   --red: #ff5d5d;
   --good: #7be3a1;
+  --background: var(--wall);
+  --card: var(--panel);
+  --popover: var(--panel);
   --figures: ui-monospace, "SF Mono", Menlo, Consolas, "Liberation Mono", monospace;
 }
 

@@ -17,7 +17,10 @@ import ./views/verdict_card { VerdictCard }
 view Page() {
   var listener = shortcuts.Listener()
 
-  <div class="wall dark" on.keydown={if @listener.press(event, keys.commands) is some(chosen) { keys.perform(chosen) }}>
+  <div
+    class="wall dark"
+    on.keydown={if @listener.press(event, keys.commands) is some(chosen) { keys.perform(chosen) }}
+  >
     <Masthead/>
     <tabs.Panel id="shifts" class="room">
       <main>
@@ -74,7 +77,9 @@ view Tools() {
   }
 
   <div class="tools">
-    <button class="small" disabled={hindsight.found is none} on.click={show(:last_calls)}>"Last calls"</button>
+    <button class="small" disabled={hindsight.found is none} on.click={show(:last_calls)}>
+      "Last calls"
+    </button>
     <button class="small" on.click={show(:help)}>"Help"</button>
   </div>
   if @sheet == :help { <Help on.close={@sheet = none}/> }

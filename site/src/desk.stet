@@ -40,6 +40,7 @@ pub fn open(next: Shift) {
 pub fn select(street: Street) {
   pause()
   @selected = street
+  Window.scroll_into_view("streets")
 }
 
 pub fn deselect() { @selected = none }

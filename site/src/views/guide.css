@@ -6,6 +6,10 @@ i { width: 20px; height: 11px }
 .projected { height: 0; border-top: 2px dotted var(--dim) }
 .finish { width: 8px; height: 8px; margin-inline: 6px; rotate: 45deg; background: var(--text) }
 
+@media (width < 1380px) {
+  .legend { display: flex; flex: 1 1 100%; flex-wrap: wrap; order: 2; margin-top: 4px }
+}
+
 .help { width: min(860px, 100vw - 24px); max-width: none; background: var(--panel) }
 header { display: flex; align-items: center; justify-content: space-between }
 h2 { margin: 0 }

@@ -24,9 +24,18 @@ pub view Help(on.close) {
     </header>
     <div class="parts">
       <div>
-        <p><b>"The wall knows only what had been heard by then. "</b>"It believes each estimate until that's corrected. A street that its crew is set to miss is amber while a neighbor could take it and lose none of its own, and red once none could."</p>
-        <p><b>"Try another call. "</b>"Pause, pick a street and hand it over. Your version plays beside the recorded one and meets the same troubles. The record never changes."</p>
-        <p><b>"The crews' rules. "</b>"A truck holds {ledger.capacity_kg.with_commas()} kg, and starts a street only if it can get all of it to the tip by closing. A round finishes when its last load reaches the tip. A neighbor is a crew whose round comes within {routes.neighbor_minutes} minutes of the street."</p>
+        <p>
+          <b>"The wall knows only what had been heard by then. "</b>
+          "It believes each estimate until that's corrected. A street that its crew is set to miss is amber while a neighbor could take it and lose none of its own, and red once none could."
+        </p>
+        <p>
+          <b>"Try another call. "</b>
+          "Pause, pick a street and hand it over. Your version plays beside the recorded one and meets the same troubles. The record never changes."
+        </p>
+        <p>
+          <b>"The crews' rules. "</b>
+          "A truck holds {ledger.capacity_kg.with_commas()} kg, and starts a street only if it can get all of it to the tip by closing. A round finishes when its last load reaches the tip. A neighbor is a crew whose round comes within {routes.neighbor_minutes} minutes of the street."
+        </p>
       </div>
       <shortcuts.Sheet commands={keys.commands}/>
     </div>

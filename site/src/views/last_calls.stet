@@ -1,6 +1,6 @@
 // The missed streets, each with its warnings and the last minute at which it could have been saved.
-import extra/data_table
 import fields
+import extra/data_table
 import widgets/dialog
 import ../desk
 import ../display/scale { whole_day }
@@ -48,7 +48,9 @@ pub view LastCalls(review: Review, on.close) {
       <h2>"{desk.shift.weekday}'s last calls"</h2>
       <button class="small" on.click={on.close()}>"Close"</button>
     </header>
-    <p>"A street's last call is the latest handover that would have saved it, given how the day really went. Each is for that street alone, since the same crew can't be everywhere."</p>
+    <p>
+      "A street's last call is the latest handover that would have saved it, given how the day really went. Each is for that street alone, since the same crew can't be everywhere."
+    </p>
     <data_table.Table table={@table} label="Missed streets">
       view cell(row, field) {
         miss = review.misses[row.index]
@@ -56,7 +58,9 @@ pub view LastCalls(review: Review, on.close) {
           "ribbon" => <Ribbon review={review} miss={miss}/>
           "actions" => {
             if miss.last_call is some(call) {
-              <button class="small" aria-label="Try {row.street}" on.click={try_call(call)}>"Try it"</button>
+              <button class="small" aria-label="Try {row.street}" on.click={try_call(call)}>
+                "Try it"
+              </button>
             }
           }
           else => "{@table.cell_text(row, field)}"
@@ -69,7 +73,11 @@ pub view LastCalls(review: Review, on.close) {
 view Ribbon(review: Review, miss: Miss) {
   <div class="ribbon" data-street={miss.street.name} aria-hidden="true">
     for warning in review.warnings.filter(other => other.street == miss.street) key warning.from {
-      <span class="status-{warning.status.name}" style.left="{whole_day.percent(warning.from)}%" style.width="{whole_day.width(warning.from, warning.until)}%"></span>
+      <span
+        class="status-{warning.status.name}"
+        style.left="{whole_day.percent(warning.from)}%"
+        style.width="{whole_day.width(warning.from, warning.until)}%"
+      ></span>
     }
     if miss.last_call is some(call) { <i style.left="{whole_day.percent(call.at)}%"></i> }
   </div>

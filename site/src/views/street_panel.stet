@@ -18,8 +18,16 @@ pub view StreetPanel() {
 view AtRisk() {
   live at_risk = Street.all.filter(street => desk.working.forecast.status(street) is :amber | :red)
 
+  world = desk.working.world
+
   <header>
-    <h2 class="eyebrow">"At risk at {time_text(desk.current.minute)}"</h2>
+    <h2 class="eyebrow">
+      if world.now > world.conditions.closing {
+        "Missed"
+      } else {
+        "At risk at {time_text(world.now)}"
+      }
+    </h2>
     <Finder/>
   </header>
   if @at_risk.is_empty() {
@@ -93,6 +101,7 @@ view StreetCard(street: Street) {
 
 view LastCall(street: Street) {
   call = hindsight.found?.misses.first_where(miss => miss.street == street)?.last_call else return
+
   <p class="hint">
     "In hindsight, the recorded day's last call for it was at "
     <button class="link" on.click={desk.go_to(call.at)}>{time_text(call.at)}</button>"."

@@ -14,3 +14,7 @@ polygon { fill: color-mix(in srgb, var(--tone) 80%, var(--raised)) }
 input { position: absolute; inset: 0; width: 100%; height: 100%; margin: 0; padding: 0; opacity: 0; appearance: none; cursor: ew-resize }
 input::-webkit-slider-thumb { appearance: none; width: 1px; height: 66px; border: 0 }
 input::-moz-range-thumb { width: 1px; height: 66px; border: 0 }
+
+@media (width < 540px) {
+  .hour:nth-child(odd) { visibility: hidden }
+}

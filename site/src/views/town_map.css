@@ -27,3 +27,12 @@ text { text-anchor: middle }
 .truck rect { fill: var(--crew); stroke: var(--wall); stroke-width: 2 }
 .truck text { fill: var(--wall); font-size: 14px; font-weight: 800 }
 .broken { fill: #ffffff14; stroke: var(--text); stroke-width: 2.5; stroke-dasharray: 6 4.2 }
+
+/* With no margin to sit in, the zoom buttons go over the river, where they hide no street. */
+@container board (width < 960px) {
+  .map :global(:has(> [aria-label="Zoom in"])) { inset: auto auto 2px 47%; translate: -50%; transform-origin: bottom; scale: 0.72 }
+}
+
+@media (width < 1000px) {
+  .map { height: calc(62vw + 30px) }
+}

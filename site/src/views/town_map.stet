@@ -7,9 +7,12 @@ import ../rules/town { Crew, Junction, Street }
 import ../rules/world { World }
 import ./scenery { Scenery }
 
+// The two versions pan and zoom together, so that they always show the same streets.
+var zoom = zoomable.Zoom.new()
+
 pub view TownMap(scene: Scene, label: Str) {
   <div class="map">
-    <Zoomable label={label} most={4.0} fills={true}>
+    <Zoomable label={label} zoom={edit @zoom} most={4.0} fills={true}>
       <svg viewBox="0 0 1080 680" role="group" aria-label="Streets and trucks">
         <Scenery/>
         for street in Street.all { <StreetLine scene={scene} street={street}/> }

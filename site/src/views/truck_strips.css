@@ -25,14 +25,24 @@ polyline { fill: none; stroke: var(--crew); stroke-width: 1.5; stroke-linejoin: 
 .finish { position: absolute; top: 50%; width: 9px; height: 9px; translate: -50% -50%; rotate: 45deg; background: var(--text); outline: 2px solid var(--panel) }
 .late .finish { background: var(--red) }
 
-@container board (width < 720px) {
-  .strips { grid-template-columns: 58px 66px minmax(0, 1fr) 136px; column-gap: 8px; padding-inline: 10px }
+/* A narrow board puts each strip's words above its chart. */
+@container board (width < 800px) {
+  .strips { grid-template-columns: minmax(0, 1fr); padding-inline: 10px }
+  .axis { grid-column: 1 }
+  .strip { grid-template: "name load doing prospect" auto "chart chart chart chart" clamp(16px, 9vh - 48px, 60px) / 54px 54px minmax(0, 1fr) auto; gap: 1px 8px; height: auto; align-items: baseline }
+  .strip > * { align-self: baseline }
+  .strip .chart { align-self: stretch }
+  h3, .load, .prospect b { font-size: 12.5px }
+  .doing { overflow: hidden; text-overflow: ellipsis }
+  .prospect { display: block }
+  .prospect b { margin-right: 5px }
+}
+
+@container board (width < 500px) {
   .doing, .prospect { font-size: 11px }
 }
 
 @media (width < 540px) {
-  .strips { grid-template-columns: 58px 62px minmax(0, 1fr) 92px; column-gap: 6px }
-  .strip { height: auto; min-height: 32px }
-  .doing, .prospect { white-space: normal }
-  .axis span { display: none }
+  .strip { grid-template: "name load doing" auto "chart chart chart" 26px "prospect prospect prospect" auto / 54px 54px minmax(0, 1fr); margin-bottom: 4px }
+  .prospect { text-align: end }
 }
