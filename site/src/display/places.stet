@@ -28,17 +28,31 @@ pub fn short_name(street: Street) -> Text {
   street.label.replace(" Street", " St").replace(" Road", " Rd").replace(" Lane", " Ln")
 }
 
-// `glide` is the part of the next minute that has played, which keeps the trucks from jerking.
-pub fn truck_pose(world: World, crew: Crew, glide: F64) -> Pose {
+// Where a truck is, and where it will be in a minute if there's no news.
+pub data Move { from: Pose, to: Pose }
+
+pub fn moves(world: World) -> List<Move> {
+  var ahead = copy world
+  _ = ahead.run_until(world.now + 1)
+  Crew.all.map(crew => Move { from: truck_pose(world, crew), to: truck_pose(ahead, crew) })
+}
+
+pub fn Move.pose_at(self, part: F64) -> Pose {
+  if part == 0.0 { return @from }
+  (start, end) = (@from.point, @to.point)
+  point = Point { x: start.x + (end.x - start.x) * part, y: start.y + (end.y - start.y) * part }
+  Pose { point, angle: @to.angle }
+}
+
+fn truck_pose(world: World, crew: Crew) -> Pose {
   truck = world.truck(crew)
-  moved = if world.job(crew) == :broken_down { 0.0 } else { glide }
-  part = min((F64(truck.stint.done) + moved) / F64(max(truck.stint.minutes, 1)), 1.0)
   from = match truck.stint.job {
     :driving(road, _) => road.from
     :lifting(_, start, _) => start
     :tipping | :waiting | :parked | :broken_down => return standing_pose(truck.junction, crew)
   }
 
+  part = F64(truck.stint.done) / F64(truck.stint.minutes)
   Pose { point: along(from, truck.junction, part), angle: heading(from, truck.junction) }
 }
 
@@ -68,3 +82,12 @@ pub fn stretch_left(world: World, street: Street) -> (Point, Point) {
 
 expect label_angle(:b3, :a3) == 0.0 and label_angle(:b1, :b2) == -90.0
 expect label_angle(:e2, :d3) == -45.0
+
+// At 06:33 Alder has just come to the end of Depot Road, and turns north on a road of 3 minutes.
+test "a truck at a junction glides on into its next road" {
+  var world = World()
+  _ = world.run_until(6 * 60 + 33)
+  expect moves(world)[0].pose_at(0.0) == Pose { point: Point { x: 180.0, y: 340.0 }, angle: 0.0 }
+  halfway = moves(world)[0].pose_at(0.5)
+  expect (halfway.point.y.round(), halfway.angle) == (328.0, -90.0)
+}

@@ -4,13 +4,14 @@ import ../display/places
 import ../rules/events { Blockage }
 import ../rules/scene { Scene }
 import ../rules/town { Crew, Junction, Street }
-import ../rules/world { World }
 import ./scenery { Scenery }
 
 // The two versions pan and zoom together, so that they always show the same streets.
 var zoom = zoomable.Zoom.new()
 
 pub view TownMap(scene: Scene, label: Str) {
+  live moves = places.moves(scene.world)
+
   <div class="map">
     <Zoomable label={label} zoom={edit @zoom} most={4.0} fills={true}>
       <svg viewBox="0 0 1080 680" role="group" aria-label="Streets and trucks">
@@ -24,7 +25,7 @@ pub view TownMap(scene: Scene, label: Str) {
         for blockage in scene.world.conditions.blockages key blockage.lane.label() {
           if blockage.until > scene.world.now { <Barrier blockage={blockage}/> }
         }
-        for crew in Crew.all { <TruckMarker world={scene.world} crew={crew}/> }
+        for crew in Crew.all { <TruckMarker crew={crew} move={@moves[Int(crew)]} is_broken={scene.world.job(crew) == :broken_down}/> }
       </svg>
     </Zoomable>
   </div>
@@ -77,14 +78,14 @@ view Barrier(blockage: Blockage) {
   </g>
 }
 
-view TruckMarker(world: World, crew: Crew) {
-  pose = places.truck_pose(world, crew, desk.glide)
+view TruckMarker(crew: Crew, move: places.Move, is_broken: Bool) {
+  pose = move.pose_at(desk.glide)
 
   <g
     class="truck crew-{crew.name}"
     transform="translate({pose.point.x.to_fixed(1)} {pose.point.y.to_fixed(1)})"
   >
-    if world.job(crew) == :broken_down { <circle class="broken" r="26"/> }
+    if is_broken { <circle class="broken" r="26"/> }
     <g transform="rotate({pose.angle})">
       <rect x="-16" y="-10" width="26" height="20" rx="4"/>
       <rect x="10" y="-8" width="9" height="16" rx="4"/>
