@@ -14,6 +14,8 @@ task review_the_open_shift {
   restart on desk.shift
 
   shift = desk.shift
-  done = await worker.run(() => review.review(shifts.record(shift)))
-  @reviews[Int(shift)] = done
+  from_worker = await worker.run(() => review.review(shifts.record(shift)))
+
+  // If no worker can be started, a short freeze is better than no answer.
+  @reviews[Int(shift)] = from_worker else review.review(shifts.record(shift))
 }

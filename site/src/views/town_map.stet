@@ -25,7 +25,13 @@ pub view TownMap(scene: Scene, label: Str) {
         for blockage in scene.world.conditions.blockages key blockage.lane.label() {
           if blockage.until > scene.world.now { <Barrier blockage={blockage}/> }
         }
-        for crew in Crew.all { <TruckMarker crew={crew} move={@moves[Int(crew)]} is_broken={scene.world.job(crew) == :broken_down}/> }
+        for crew in Crew.all {
+          <TruckMarker
+            crew={crew}
+            move={@moves[Int(crew)]}
+            is_broken={scene.world.job(crew) == :broken_down}
+          />
+        }
       </svg>
     </Zoomable>
   </div>
