@@ -7,9 +7,9 @@ with test_tabs
 test "the projected finish slips with each estimate, and no sooner" {
   tab = open_at(7, 40)
   prospect = css(".strip.crew-alder .prospect > *")
-  expect tab.texts(prospect) == ["Finish 12:39", "1 h 51 to spare"]
+  expect tab.texts(prospect) == ["Finish 12:39", "1h 51m to spare"]
   scrub_to(tab, 7, 41)
-  expect tab.texts(prospect) == ["Finish 13:28", "1 h 02 to spare"]
+  expect tab.texts(prospect) == ["Finish 13:28", "1h 02m to spare"]
   scrub_to(tab, 8, 26)
   expect tab.texts(prospect) == ["Finish 14:48", "18 min late, 1 street short"]
   expect tab.texts(css(".strip.late .doing")) == ["Stopped until 09:50"]
@@ -20,7 +20,7 @@ test "the projected finish slips with each estimate, and no sooner" {
   expect tab.texts(prospect) == ["Won't finish", "11 streets short"]
   scrub_to(tab, 14, 31)
   expect tab.texts(prospect) == ["Didn't finish", "11 streets short"]
-  expect tab.texts(css(".strip.crew-cedar .prospect > *")) == ["Finished 12:17", "2 h 13 to spare"]
+  expect tab.texts(css(".strip.crew-cedar .prospect > *")) == ["Finished 12:17", "2h 13m to spare"]
 }
 
 test "each strip shows its own truck's work and load" {

@@ -7,7 +7,7 @@ test "Monday was lost at 12:19, and its rescue saves all eleven streets" {
   tab = open_reviewed("Monday Burst hose")
   expect tab.texts(css(".verdict .headline")) == ["The day was lost at 12:19"]
   expect tab.has_text(css(".verdict"), "Birch, Cedar and Damson could have shared out all 11.")
-  expect tab.has_text(css(".verdict"), "The first warning came 3 h 53 earlier, at 08:26.")
+  expect tab.has_text(css(".verdict"), "The first warning came 3h 53m earlier, at 08:26.")
 
   tab.click("Try the rescue")
   expect clock_on(tab) == "12:19" and tab.count(css(".call")) == 11

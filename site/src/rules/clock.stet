@@ -12,8 +12,8 @@ pub fn at(hour: Int, minute: Int) -> Int { hour * 60 + minute }
 pub fn time_text(minute: Int) -> Text { "{(minute / 60).zero_pad(2)}:{(minute % 60).zero_pad(2)}" }
 
 pub fn span_text(minutes: Int) -> Text {
-  if minutes < 60 { "{minutes} min" } else { "{minutes / 60} h {(minutes % 60).zero_pad(2)}" }
+  if minutes < 60 { "{minutes} min" } else { "{minutes / 60}h {(minutes % 60).zero_pad(2)}m" }
 }
 
 expect time_text(at(9, 5)) == "09:05" and time_text(day_end) == "15:30"
-expect span_text(59) == "59 min" and span_text(60) == "1 h 00" and span_text(125) == "2 h 05"
+expect span_text(59) == "59 min" and span_text(60) == "1h 00m" and span_text(125) == "2h 05m"

@@ -4,7 +4,7 @@ import ./events { Event, News }
 
 pub table Shift | weekday: Str | title: Str          | story: Str {
   hose          | "Monday"     | "Burst hose"        | "Alder's packer burst a hose, and the fitter kept promising that it was nearly done."
-  bridge        | "Tuesday"    | "Bridge strike"     | "A crane hit Town Bridge, and every way to the tip got longer."
+  bridge        | "Tuesday"    | "Bridge strike"     | "A crane hit Town Bridge, and Cedar cut a tire on the long way round to the tip."
   holiday       | "Wednesday"  | "After the holiday" | "The bins were heavy, the trucks filled early, and a queue grew at the weighbridge."
   gale          | "Thursday"   | "Gale warning"      | "Small delays used up the slack, and then the wind closed the tip early."
 }
