@@ -35,7 +35,12 @@ body { background: var(--wall); color: var(--text); font-variant-numeric: tabula
 .status-amber { --tone: var(--amber) }
 .status-red { --tone: var(--red) }
 
-.panel { background: var(--panel); border: 1px solid var(--line); border-radius: 10px; min-width: 0 }
+.panel {
+  background: var(--panel);
+  border: 1px solid var(--line);
+  border-radius: 10px;
+  min-width: 0;
+}
 
 .eyebrow {
   margin: 0;
@@ -47,7 +52,10 @@ body { background: var(--wall); color: var(--text); font-variant-numeric: tabula
 }
 
 .band-trip { background: #e4ecf52b }
-.band-stop { background: repeating-linear-gradient(135deg, #e4ecf530 0 1.5px, transparent 1.5px 6px) }
+
+.band-stop {
+  background: repeating-linear-gradient(135deg, #e4ecf530 0 1.5px, transparent 1.5px 6px);
+}
 
 /* The card at the top of the side column, which says how a version of the day ends. */
 .summary { display: grid; gap: 6px; padding: 12px 14px; font-size: 13px }

@@ -18,9 +18,30 @@ h1 { margin: 0; font-size: 20px; line-height: 1.2; white-space: nowrap }
 .shift small { font-size: 11px; color: var(--dim) }
 .tools { display: flex; gap: 6px }
 
-.room { display: grid; grid-template: minmax(0, 1fr) / minmax(0, 1fr) clamp(300px, 22vw, 400px); gap: 10px; margin: 0; padding: 0 }
-main { display: grid; grid-auto-flow: column; grid-auto-columns: minmax(0, 1fr); gap: 10px; min-height: 0 }
-aside { display: flex; flex-direction: column; gap: 10px; min-height: 0; overflow-y: auto; scrollbar-width: thin }
+.room {
+  display: grid;
+  grid-template: minmax(0, 1fr) / minmax(0, 1fr) clamp(300px, 22vw, 400px);
+  gap: 10px;
+  margin: 0;
+  padding: 0;
+}
+
+main {
+  display: grid;
+  grid-auto-flow: column;
+  grid-auto-columns: minmax(0, 1fr);
+  gap: 10px;
+  min-height: 0;
+}
+
+aside {
+  display: flex;
+  flex-direction: column;
+  gap: 10px;
+  min-height: 0;
+  overflow-y: auto;
+  scrollbar-width: thin;
+}
 
 @media (width < 1380px) {
   header { flex-wrap: wrap; row-gap: 2px }

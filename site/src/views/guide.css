@@ -1,4 +1,16 @@
-.legend { display: grid; grid-template-rows: auto auto; grid-auto-flow: column; gap: 0 18px; margin: 0 0 0 auto; padding: 0; list-style: none; color: var(--dim); font-size: 11px; white-space: nowrap }
+.legend {
+  display: grid;
+  grid-template-rows: auto auto;
+  grid-auto-flow: column;
+  gap: 0 18px;
+  margin: 0 0 0 auto;
+  padding: 0;
+  list-style: none;
+  color: var(--dim);
+  font-size: 11px;
+  white-space: nowrap;
+}
+
 .legend li { display: flex; align-items: center; gap: 6px; margin: 0 }
 i { width: 20px; height: 11px }
 .amber { height: 0; border-top: 4px solid var(--amber) }

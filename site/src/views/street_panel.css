@@ -8,11 +8,29 @@ p { margin: 0; font-size: 13px; line-height: 1.35 }
 .situation { color: var(--tone) }
 
 .chips { display: flex; flex-wrap: wrap; gap: 5px }
-.chips button { padding: 3px 8px; border: 1px solid color-mix(in srgb, var(--tone) 55%, transparent); border-radius: 12px; color: var(--tone); font-size: 12px }
+
+.chips button {
+  padding: 3px 8px;
+  border: 1px solid color-mix(in srgb, var(--tone) 55%, transparent);
+  border-radius: 12px;
+  color: var(--tone);
+  font-size: 12px;
+}
+
 .chips .status-red { border-style: dashed }
 .chips button:hover { background: color-mix(in srgb, var(--tone) 18%, transparent) }
 
 .answers { display: grid; gap: 6px; margin: 0; padding: 0; list-style: none }
-.answers li { display: grid; grid-template-columns: 1fr auto; align-items: center; gap: 10px; margin: 0; padding-top: 6px; border-top: 1px solid var(--line) }
+
+.answers li {
+  display: grid;
+  grid-template-columns: 1fr auto;
+  align-items: center;
+  gap: 10px;
+  margin: 0;
+  padding-top: 6px;
+  border-top: 1px solid var(--line);
+}
+
 .answers p { color: #b9c7d8; font-size: 12px }
 .answers b { color: var(--crew) }

@@ -30,7 +30,12 @@ text { text-anchor: middle }
 
 /* With no margin to sit in, the zoom buttons go over the river, where they hide no street. */
 @container board (width < 960px) {
-  .map :global(:has(> [aria-label="Zoom in"])) { inset: auto auto 2px 47%; translate: -50%; transform-origin: bottom; scale: 0.72 }
+  .map :global(:has(> [aria-label="Zoom in"])) {
+    inset: auto auto 2px 47%;
+    translate: -50%;
+    transform-origin: bottom;
+    scale: 0.72;
+  }
 }
 
 @media (width < 1000px) {

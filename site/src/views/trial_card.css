@@ -2,7 +2,16 @@
 .clean, .saved { color: var(--good) }
 .cost { color: var(--red) }
 
-.calls { max-height: max(84px, 14vh); margin: 0; padding: 0; list-style: none; overflow-y: auto; scrollbar-width: thin; border-block: 1px solid var(--line) }
+.calls {
+  max-height: max(84px, 14vh);
+  margin: 0;
+  padding: 0;
+  list-style: none;
+  overflow-y: auto;
+  scrollbar-width: thin;
+  border-block: 1px solid var(--line);
+}
+
 .calls li { display: grid; grid-template-columns: 1fr auto; margin: 0 }
 .calls li:hover { background: var(--raised) }
 .call { display: block; text-align: start; font-size: 13px }

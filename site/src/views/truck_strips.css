@@ -1,9 +1,25 @@
-.strips { display: grid; grid-template-columns: 70px 96px minmax(0, 1fr) 176px; gap: 4px 10px; padding: 5px 14px 10px; border-top: 1px solid var(--line) }
+.strips {
+  display: grid;
+  grid-template-columns: 70px 96px minmax(0, 1fr) 176px;
+  gap: 4px 10px;
+  padding: 5px 14px 10px;
+  border-top: 1px solid var(--line);
+}
+
 .axis { grid-column: 3; position: relative; height: 15px; color: var(--dim); font-size: 11px }
 .axis > * { position: absolute; translate: -50%; white-space: nowrap }
 .axis strong { color: var(--text) }
 
-.strip { grid-column: 1 / -1; display: grid; grid-template: "name load chart prospect" 1fr "doing doing chart prospect" 1fr; grid-template-columns: subgrid; row-gap: 0; height: clamp(32px, 4.4vh, 60px); line-height: 1.2 }
+.strip {
+  grid-column: 1 / -1;
+  display: grid;
+  grid-template: "name load chart prospect" 1fr "doing doing chart prospect" 1fr;
+  grid-template-columns: subgrid;
+  row-gap: 0;
+  height: clamp(32px, 4.4vh, 60px);
+  line-height: 1.2;
+}
+
 h3, p { margin: 0; font-size: 12px; line-height: 1.25; white-space: nowrap }
 h3 { grid-area: name; align-self: end; color: var(--crew); font-size: 14px }
 .load { grid-area: load; align-self: end; text-align: end; font-size: 13px }
@@ -22,14 +38,32 @@ polyline { fill: none; stroke: var(--crew); stroke-width: 1.5; stroke-linejoin: 
 .shut { fill: var(--red); opacity: 0.09 }
 .closing { stroke: var(--red); stroke-width: 1.5 }
 .now { stroke: var(--text) }
-.finish { position: absolute; top: 50%; width: 9px; height: 9px; translate: -50% -50%; rotate: 45deg; background: var(--text); outline: 2px solid var(--panel) }
+
+.finish {
+  position: absolute;
+  top: 50%;
+  width: 9px;
+  height: 9px;
+  translate: -50% -50%;
+  rotate: 45deg;
+  background: var(--text);
+  outline: 2px solid var(--panel);
+}
+
 .late .finish { background: var(--red) }
 
 /* A narrow board puts each strip's words above its chart. */
 @container board (width < 800px) {
   .strips { grid-template-columns: minmax(0, 1fr); padding-inline: 10px }
   .axis { grid-column: 1 }
-  .strip { grid-template: "name load doing prospect" auto "chart chart chart chart" clamp(16px, 9vh - 48px, 60px) / 54px 54px minmax(0, 1fr) auto; gap: 1px 8px; height: auto; align-items: baseline }
+
+  .strip {
+    grid-template: "name load doing prospect" auto "chart chart chart chart" clamp(16px, 9vh - 48px, 60px) / 54px 54px minmax(0, 1fr) auto;
+    gap: 1px 8px;
+    height: auto;
+    align-items: baseline;
+  }
+
   .strip > * { align-self: baseline }
   .strip .chart { align-self: stretch }
   h3, .load, .prospect b { font-size: 12.5px }
@@ -43,6 +77,10 @@ polyline { fill: none; stroke: var(--crew); stroke-width: 1.5; stroke-linejoin: 
 }
 
 @media (width < 540px) {
-  .strip { grid-template: "name load doing" auto "chart chart chart" 26px "prospect prospect prospect" auto / 54px 54px minmax(0, 1fr); margin-bottom: 4px }
+  .strip {
+    grid-template: "name load doing" auto "chart chart chart" 26px "prospect prospect prospect" auto / 54px 54px minmax(0, 1fr);
+    margin-bottom: 4px;
+  }
+
   .prospect { text-align: end }
 }
