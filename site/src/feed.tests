@@ -1,5 +1,5 @@
 import test_tabs { css }
-import ./helpers { clock_on, open_at, scrub_to }
+import ./helpers { clock_on, hand_over, open_at, scrub_to }
 
 with test_tabs
 
@@ -31,4 +31,12 @@ test "an entry takes the replay to its minute" {
   tab = open_at(12, 0)
   tab.click(css(".feed .kind-blockage button"))
   expect clock_on(tab) == "07:12"
+}
+
+// Alder had lifted 12 of Keep Street's 81 bins when it broke down.
+test "a crew that finishes another's street is credited with just its own lifts" {
+  tab = open_at(13, 30)
+  hand_over(tab, "keep_street", "Cedar")
+  scrub_to(tab, 13, 57)
+  expect tab.texts(css(".feed li"))[0] == "13:57 Cedar cleared Keep Street 69 bins lifted, 966 kg"
 }

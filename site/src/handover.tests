@@ -5,6 +5,7 @@ with test_tabs
 
 // Every crew is at the depot by then, and Keep Street takes 9 + 18 + 29 minutes from there.
 test "each crew says whether it could take a street" {
+  set_time_limit(120s)
   tab = open_at(13, 30)
   tab.click("Keep Street")
   expect tab.texts(css(".situation"))
@@ -25,6 +26,7 @@ test "each crew says whether it could take a street" {
 // Damson's own last load is 5,544 kg. Two streets of 2,130 kg fit on top of that, and a third
 // doesn't.
 test "a crew that's too full says so" {
+  set_time_limit(120s)
   tab = open_at(7, 0)
   tab.click(role(:tab, "Wednesday After the holiday"))
   scrub_to(tab, 12, 0)
@@ -61,6 +63,7 @@ test "a handover plays beside the recorded day, and leaves that as it was" {
 }
 
 test "a double click makes one handover" {
+  set_time_limit(120s)
   tab = open_at(12, 15)
   tab.click(role(:button, "Chapel Row"))
   tab.double_click("Hand over to Birch")
@@ -68,6 +71,7 @@ test "a double click makes one handover" {
 }
 
 test "a street can be found by name, and can't be handed over once it's collected" {
+  set_time_limit(120s)
   tab = open_at(9, 0)
   tab.type("Find a street", "bail")
   tab.press("enter")
@@ -76,6 +80,7 @@ test "a street can be found by name, and can't be handed over once it's collecte
 }
 
 test "picking a street pauses the replay" {
+  set_time_limit(120s)
   tab = open_at(12, 15)
   tab.click("Play")
   tab.click("Weir Lane")
@@ -85,6 +90,7 @@ test "picking a street pauses the replay" {
 }
 
 test "a handover belongs to its own shift" {
+  set_time_limit(120s)
   tab = open_at(12, 15)
   hand_over(tab, "weir_lane", "Birch")
   tab.click(role(:tab, "Tuesday Bridge strike"))

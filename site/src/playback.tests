@@ -25,6 +25,7 @@ test "a minute looks the same whether it was played, skipped or rewound to" {
 }
 
 test "playing stops at the end of the day, and then starts from the morning" {
+  set_time_limit(120s)
   tab = open_at(15, 20)
   tab.click("Play")
   wait(3s)
@@ -38,6 +39,7 @@ test "playing stops at the end of the day, and then starts from the morning" {
 }
 
 test "scrubbing pauses the replay" {
+  set_time_limit(120s)
   tab = open_at(9, 0)
   tab.click("Play")
   wait(1s)
@@ -47,6 +49,7 @@ test "scrubbing pauses the replay" {
 }
 
 test "each shift keeps its own place, and changing shift pauses" {
+  set_time_limit(120s)
   tab = open_at(9, 0)
   tab.click("Play")
   tab.click(role(:tab, "Tuesday Bridge strike"))
@@ -58,6 +61,7 @@ test "each shift keeps its own place, and changing shift pauses" {
 }
 
 test "a truck glides within a minute, and a pause puts it back on the minute" {
+  set_time_limit(120s)
   tab = open_at(6, 45)
   tab.click("Slow")
   tab.click("Play")

@@ -42,3 +42,11 @@ test "both versions play from just before the first call, until the calls are cl
   tab.click("Clear my calls")
   expect tab.count(css(".board")) == 1
 }
+
+test "clicking about at random, with a call being tried, breaks nothing" {
+  set_time_limit(240s)
+  tab = open_at(12, 15)
+  hand_over(tab, "weir_lane", "Birch")
+  tab.set_frame_rate(4)
+  tab.run_random_steps(40)
+}

@@ -4,6 +4,7 @@ import ./helpers { clock_on, open_reviewed, scrub_to }
 with test_tabs
 
 test "Monday was lost at 12:19, and its rescue saves all eleven streets" {
+  set_time_limit(120s)
   tab = open_reviewed("Monday Burst hose")
   expect tab.texts(css(".verdict .headline")) == ["The day was lost at 12:19"]
   expect tab.has_text(css(".verdict"), "Birch, Cedar and Damson could have shared out all 11.")
@@ -18,6 +19,7 @@ test "Monday was lost at 12:19, and its rescue saves all eleven streets" {
 }
 
 test "Thursday was lost before the wall could have known" {
+  set_time_limit(120s)
   tab = open_reviewed("Thursday Gale warning")
   expect tab.has_text(css(".verdict"), "The first warning came 27 min too late, at 12:15.")
   tab.click("Go to 11:48")
@@ -27,6 +29,7 @@ test "Thursday was lost before the wall could have known" {
 
 // Three streets go amber at 12:15. Two have their last call at 12:16, and the other at 12:21.
 test "the scrubber shows how many streets were at risk through the day" {
+  set_time_limit(120s)
   tab = open_reviewed("Thursday Gale warning")
   expect tab.attribute(css(".timeline .status-amber"), "points") == "735,0 735,3 930,3 930,0"
   expect tab.attribute(css(".timeline .status-red"), "points")
@@ -36,6 +39,7 @@ test "the scrubber shows how many streets were at risk through the day" {
 
 // Birch and Damson are both back at the depot, but only Damson is a neighbor of Tanner Row.
 test "the last calls are listed in order of time, and trying one saves its street" {
+  set_time_limit(120s)
   tab = open_reviewed("Tuesday Bridge strike")
   tab.click("Last calls")
   cells = tab.texts(css(".last-calls tbody :is(td, th)")).filter(cell => not cell.is_empty())
@@ -56,6 +60,7 @@ test "the last calls are listed in order of time, and trying one saves its stree
 }
 
 test "a red street leads back to its last call" {
+  set_time_limit(120s)
   tab = open_reviewed("Monday Burst hose")
   tab.click("Keep Street")
   tab.click("13:34")

@@ -1,6 +1,7 @@
 import ./clock { Minute, at, day_end }
 import ./events { Event }
 import ./replay { replay }
+import ./shifts
 
 const alder_is_out: List<Event> = [
   Event { at: at(6, 30), news: :breakdown(:alder, events.tomorrow) },
@@ -75,4 +76,20 @@ test "some handover saves an amber street at no cost, and none saves a red one" 
   calls = Crew.all.map(crew => Event { at: minute, news: :handover(street, crew) })
   can_be_saved = calls.any(call => is_saved_harmlessly(moment.heard, call, street))
   expect Forecast(moment.world).status(street) == if can_be_saved { :amber } else { :red }
+}
+
+test "a crew that says yes names a time by closing, and one that says no names a later one" {
+  shift = each(shifts.Shift.all)
+  for minute in clock.day_start..=day_end by 10 {
+    world = replay(shifts.record(shift), minute).world
+    for street in world.uncollected() {
+      for crew in Crew.all.filter(other => world.holder(street) != other) {
+        match answer(world, street, crew) {
+          :can_take(finish) => expect finish <= world.conditions.closing
+          :no_room(finish) | :no_time(finish) => expect finish > world.conditions.closing
+          :cannot_finish | :too_far => {}
+        }
+      }
+    }
+  }
 }
