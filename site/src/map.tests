@@ -29,6 +29,10 @@ test "the weights add up, and a truck is drawn as far along as it has worked" {
   expect tab.attribute(css(".truck.crew-alder"), "transform") == "translate(125.0 270.0)"
   expect tab.attribute(css("[data-street=bailey_road] .full"), "x2") == "70"
 
+  // 36 of its 71 bins are empty.
+  start = tab.attribute(css("[data-street=bailey_road] .full"), "x1") else ""
+  expect start.starts_with("124.2")
+
   // Alder is stuck with 257 bins aboard, and the other three rounds have 3,088.
   scrub_to(tab, 15, 30)
   expect tab.texts(css(".weights")) == ["46,830 kg collected = 3,598 aboard + 43,232 tipped"]

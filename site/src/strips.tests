@@ -33,6 +33,10 @@ test "each strip shows its own truck's work and load" {
   ]
   expect tab.texts(css(".strip .load")) == ["784 kg", "280 kg", "784 kg", "280 kg"]
   expect tab.attribute(css(".crew-alder .so-far"), "points") == "390,100 393,100 396,100 410,93"
+
+  // It will have 994 kg at 06:54, and 2,044 kg at 07:13.
+  projected = tab.attribute(css(".crew-alder .projected"), "points") else ""
+  expect projected.starts_with("410,93 414,91 433,80 ")
 }
 
 // Cedar's tickets are at 09:55 and 12:27, each after 22 minutes of driving and 10 of unloading.

@@ -1,4 +1,4 @@
-import test_tabs { css, wait }
+import test_tabs { css, role, wait }
 import ./helpers { clock_on, hand_over, open_at, scrub_to }
 
 with test_tabs
@@ -20,6 +20,15 @@ test "a bad call is shown with what it costs" {
   expect tab.texts(css(".trial p")) == ["12 missed, not 11", "Costs Silver Street."]
 }
 
+// Cedar is a street further on when its tire goes, so it ends up with 88 bins aboard and not 80.
+test "a call that strands more refuse on a truck says so" {
+  tab = open_at(7, 0)
+  tab.click(role(:tab, "Tuesday Bridge strike"))
+  scrub_to(tab, 6, 30)
+  hand_over(tab, "corn_street", "Alder")
+  expect tab.texts(css(".trial .cost")) == ["Leaves 112 kg more aboard overnight."]
+}
+
 test "a call is marked when taking back another leaves it with nothing to do" {
   tab = open_at(9, 0)
   hand_over(tab, "weir_lane", "Damson")
@@ -39,6 +48,7 @@ test "both versions play from just before the first call, until the calls are cl
   hand_over(tab, "weir_lane", "Birch")
   tab.click("Play both")
   expect clock_on(tab) == "12:20" and tab.is_visible("Pause")
+  expect tab.attribute(css(".call-mark"), "style") == "left: 66.66%;"
   tab.click("Clear my calls")
   expect tab.count(css(".board")) == 1
 }
