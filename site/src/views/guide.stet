@@ -36,6 +36,10 @@ pub view Help(on.close) {
           <b>"The crews' rules. "</b>
           "A truck holds {ledger.capacity_kg.with_commas()} kg, and starts a street only if it can get all of it to the tip by closing. A round finishes when its last load reaches the tip. A neighbor is a crew whose round comes within {routes.neighbor_minutes} minutes of the street."
         </p>
+        <p>
+          <b>"When the day was lost. "</b>
+          "That's the last minute at which handing over all the missed streets at once would have saved every one. They can stay amber after it, since each is judged by itself."
+        </p>
       </div>
       <shortcuts.Sheet commands={keys.commands}/>
     </div>

@@ -103,7 +103,7 @@ view LastCall(street: Street) {
   call = hindsight.found?.misses.first_where(miss => miss.street == street)?.last_call else return
 
   <p class="hint">
-    "In hindsight, the recorded day's last call for it was at "
+    "In hindsight, its last call on the day was "
     <button class="link" on.click={desk.go_to(call.at)}>{time_text(call.at)}</button>"."
   </p>
 }
