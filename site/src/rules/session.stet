@@ -66,6 +66,8 @@ pub proof fn calls_leave_the_past_alone(session: Session) {
   handovers = session.calls.map(call => call.event())
   filter_join(record, handovers, event => event.at <= session.minute)
   filter_none(handovers, event => event.at <= session.minute)
+
+  // So the two days have the same events up to now.
   scene.forecasts_use_only_the_past(session.tried_day(), record, session.minute)
 }
 
@@ -79,11 +81,7 @@ fn visit(start: Session, stops: [Int], last: Minute) -> Session {
   claim identical(result, Session { ..start, minute: last })
 
   var session = copy start
-  for stop in stops {
-    invariant session.shift == start.shift and identical(session.calls, start.calls)
-
-    session.go_to(stop)
-  }
+  for stop in stops { session.go_to(stop) }
 
   session.go_to(last)
   session
