@@ -55,6 +55,13 @@ pub fn Conditions.reopenings(self, minute: Int) -> List<Int> {
   @blockages.map(blockage => blockage.until).filter(until => until > minute)
 }
 
+// Without news, an idle crew has reason to think again only when a lane reopens or the tip shuts.
+pub fn Conditions.idle_minutes(self, now: Int) -> Int {
+  until_shut = if now <= @closing { @closing + 1 - now } else { tomorrow }
+  reopening = @reopenings(now).min() else return until_shut
+  min(reopening - now, until_shut)
+}
+
 pub fn Conditions.bin_kg(self, street: Street) -> Int { @district_bin_kg[Int(street.crew)] }
 
 pub fn Conditions.tipping_minutes(self) -> Int { @queue_minutes + unloading_minutes }

@@ -14,11 +14,14 @@ pub fn replay(day: [Event], minute: Minute) -> Replay {
 fn play(known: [Event], minute: Minute) -> Replay {
   var world = World(), heard = List<Event>(), spans = List<Span>()
   for event in known.sorted_by(it => it.at) {
-    spans.append(world.run_until(event.at))
+    // A handover that came to nothing leaves no trace, not even a break in the spans.
+    var ahead = copy world
+    meanwhile = ahead.run_until(event.at)
+    if not ahead.is_news(event.news) { continue }
 
-    // A handover that came to nothing isn't news.
-    if event.news is :handover(street, crew) and not world.can_hand_over(street, crew) { continue }
+    world = ahead
     world.hear(event.news)
+    spans.append(meanwhile)
     heard.push(copy event)
   }
 

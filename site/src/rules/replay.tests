@@ -1,4 +1,5 @@
 import ./clock { at, day_end }
+import ./days { troubled_days }
 import ./ledger { Totals }
 import ./town { Crew, Street }
 
@@ -40,6 +41,40 @@ test "skipping to a minute gives the same town as living through each one" (
   minute: Minute,
 ) {
   expect every_minute(day)[minute - clock.day_start] == replay(day, minute).world
+}
+
+fn expect_skipping_to_match(day: [Event]) {
+  worlds = every_minute(day)
+  for minute in clock.day_start..=day_end by 30 {
+    expect worlds[minute - clock.day_start] == replay(day, minute).world
+  }
+}
+
+test "skipping gives the same town on troubled days too" (seed: Int) {
+  for day in troubled_days(seed) { expect_skipping_to_match(day) }
+}
+
+const tip_cut_off: List<Event> = [
+  Event { at: at(9, 0), news: :blockage(:link(:tip_road), events.tomorrow) },
+]
+
+test "a crew that's cut off from the tip waits until it closes, and then goes home" {
+  expect replay(tip_cut_off, at(14, 31)).world.job(:alder) == :waiting
+  expect replay(tip_cut_off, at(14, 32)).world.job(:alder) is :driving(_, :depot)
+  expect replay(tip_cut_off, at(15, 0)).world.job(:alder) == :parked
+  expect_skipping_to_match(tip_cut_off)
+}
+
+test "a handover that comes to nothing doesn't stir a waiting crew" {
+  idle = Event { at: at(14, 35), news: :handover(:bailey_road, :cedar) }
+  expect replay(tip_cut_off + [idle], at(15, 0)) == replay(tip_cut_off, at(15, 0))
+}
+
+test "a day is the same without the handovers that came to nothing" (seed: Int) {
+  for day in troubled_days(seed) {
+    whole = replay(day, day_end)
+    expect replay(whole.heard, day_end) == whole
+  }
 }
 
 test "each street is collected or on just one round" (day: List<Event>, minute: Minute) {

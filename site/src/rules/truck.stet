@@ -2,7 +2,8 @@ import ./driver { Job }
 import ./routes { nearer_end, usual_minutes }
 import ./town { Crew, Junction, Lane, Street }
 
-// A job, how many minutes it takes, and how many of those have been worked.
+// A job, how many minutes it takes, and how many of those have been worked. Standing idle has its
+// minutes too, so that when a crew next thinks doesn't depend on when anyone looks at it.
 pub data Stint { job: Job, minutes: Int, done: Int = 0 }
 
 // `junction` is where the truck will be when its stint ends, and `round` has the streets that it
@@ -34,6 +35,11 @@ pub fn Truck.begin(edit self, job: Job, minutes: Int, now: Int) {
     :tipping => @last_at_tip = now
     :waiting | :parked | :broken_down => {}
   }
+}
+
+// An idle crew stops waiting, and so chooses its next job afresh.
+pub fn Truck.rouse(edit self) {
+  if @stint.job is :waiting | :parked { @stint = Stint { job: @stint.job, minutes: 0 } }
 }
 
 // A truck that's partway along the street leaves the rest of its bins, and drives out of it.

@@ -53,7 +53,15 @@ pub fn World.job(self, crew: Crew) -> Job {
   if @conditions.repaired_at[Int(crew)] > @now { :broken_down } else { @truck(crew).stint.job }
 }
 
+// A handover that would come to nothing isn't news.
+pub fn World.is_news(self, news: News) -> Bool {
+  :handover(street, crew) = news else return true
+  @can_hand_over(street, crew)
+}
+
 pub fn World.hear(edit self, news: News) {
+  if not @is_news(news) { return }
+  for edit truck in @trucks { truck.rouse() }
   match news {
     :breakdown(crew, until) => @conditions.repaired_at[Int(crew)] = until
     :blockage(lane, until) => @conditions.block(lane, until)
@@ -70,7 +78,7 @@ pub fn World.can_hand_over(self, street: Street, crew: Crew) -> Bool {
 
 pub fn World.with_handover(self, street: Street, crew: Crew) -> World {
   var trial = copy self
-  trial.hand_over(street, crew)
+  trial.hear(:handover(street, crew))
   trial
 }
 
@@ -78,7 +86,6 @@ fn World.hand_over(edit self, street: Street, crew: Crew) {
   // A handover moves work between crews, and never weight.
   claim identical(@ledger, old @ledger) and @bins == old @bins
 
-  if not @can_hand_over(street, crew) { return }
   for edit truck in @trucks { truck.give_up(street) }
   @trucks[Int(crew)].take_on(street)
 }
@@ -135,25 +142,25 @@ fn World.run_crew(edit self, crew: Crew, until: Int) -> List<Span> {
 
 fn World.next_span(edit self, crew: Crew, from: Int, limit: Int) -> Span {
   repaired_at = @conditions.repaired_at[Int(crew)]
-  if repaired_at > from {
-    return @stand_still(crew, :broken_down, from, min(repaired_at, limit))
-  }
+  if repaired_at > from { return @await_repair(crew, from, min(repaired_at, limit)) }
 
   if @truck(crew).stint.minutes_left() == 0 { @begin_next_job(crew, from) }
 
   stint = copy @truck(crew).stint
-  if stint.minutes_left() == 0 {
-    // Without news, only a lane that reopens can give an idle crew something to do.
-    reopening = @conditions.reopenings(from).min() else limit
-    return @stand_still(crew, stint.job, from, min(reopening, limit))
-  }
-
   @work(crew, stint.job, from, min(from + stint.minutes_left(), limit))
 }
 
-fn World.stand_still(self, crew: Crew, job: Job, from: Int, until: Int) -> Span {
+fn World.await_repair(self, crew: Crew, from: Int, until: Int) -> Span {
   load = @ledger.load(crew)
-  Span { crew, job, from, until, load_before: load, load_after: load, is_finished: false }
+  Span {
+    crew,
+    job: :broken_down,
+    from,
+    until,
+    load_before: load,
+    load_after: load,
+    is_finished: false,
+  }
 }
 
 fn World.begin_next_job(edit self, crew: Crew, now: Int) {
@@ -171,7 +178,7 @@ fn World.begin_next_job(edit self, crew: Crew, now: Int) {
     :driving(road, _) => road.minutes
     :lifting(street, _, _) => driver.lifting_minutes(@bins_left(street))
     :tipping => @conditions.tipping_minutes()
-    :waiting | :parked | :broken_down => 0
+    :waiting | :parked | :broken_down => @conditions.idle_minutes(now)
   }
 
   @trucks[Int(crew)].begin(job, minutes, now)
