@@ -1,6 +1,6 @@
 // How a crew chooses its next job, which it does at every junction. It works its round in order,
 // comes back later to a street that's blocked, and only starts a street if all of it will fit
-// aboard and reach the tip before closing.
+// aboard and reach the tip before closing. Once it has set out for a street, it keeps to that one.
 import ./events { Conditions }
 import ./ledger
 import ./routes
@@ -19,7 +19,7 @@ pub type Job =
   | parked
   | broken_down
 
-// All that a crew knows as it chooses.
+// All that a crew knows as it chooses. `aim` is the street that it has set out for.
 pub data Driver {
   now: Int,
   blocked: List<Lane>,
@@ -28,12 +28,14 @@ pub data Driver {
   round: [Street],
   bins_left: [Int],
   conditions: read Conditions,
+  aim: Street? = none,
 }
 
 pub fn lifting_minutes(bins: Int) -> Int { bins.ceil_div(bins_a_minute) }
 
 pub fn Driver.next_job(self) -> Job {
   if @junction == :tip and @load > 0 and @now <= @conditions.closing { return :tipping }
+  if @aim is some(street) and @keep_to(street) is some(job) { return job }
   if @round.first_where(street => @has_time_for(street)) is some(street) {
     return @work_toward(street)
   }
@@ -43,9 +45,23 @@ pub fn Driver.next_job(self) -> Job {
   if @junction == :depot { :parked } else { @drive(:depot, :depot) }
 }
 
+// Returns none if news has put the street out of reach.
+fn Driver.keep_to(self, street: Street) -> Job? {
+  if not @round.has(street) or not @has_room_for(street) { return none }
+
+  // A lane that reopens can bring the other end nearer, though starting there would take too long.
+  (near, _) = try @approach(@junction, street)
+  start = try [near, street.other_end(near)].first_where(end => @has_time_from(end, street))
+  @start_at(start, street)
+}
+
 fn Driver.work_toward(self, street: Street) -> Job {
   if not @has_room_for(street) { return @drive(:tip, :tip) }
   (start, _) = @approach(@junction, street) else return :waiting
+  @start_at(start, street)
+}
+
+fn Driver.start_at(self, start: Junction, street: Street) -> Job {
   if start != @junction { return @drive(start, :street(street)) }
   :lifting(street, start, @conditions.bin_kg(street))
 }
@@ -60,9 +76,17 @@ fn Driver.has_room_for(self, street: Street) -> Bool {
 }
 
 fn Driver.has_time_for(self, street: Street) -> Bool {
-  // Late in the day, this spares a search for a way round the blocked lanes.
-  if @now + routes.usual_minutes(@junction, :tip) > @conditions.closing { return false }
+  // Late in the day, this spares a search for a way round the blocked lanes. It allows for a
+  // street with so few bins that lifting them is quicker than driving along it.
+  at_least = routes.usual_minutes(@junction, :tip) - town.street_minutes
+  if @now + at_least > @conditions.closing { return false }
   @minutes_to_clear(street) is some(minutes) and @now + minutes <= @conditions.closing
+}
+
+fn Driver.has_time_from(self, start: Junction, street: Street) -> Bool {
+  way_there = @minutes_between(@junction, start) else return false
+  rest = @minutes_from_start(start, street) else return false
+  @now + way_there + rest <= @conditions.closing
 }
 
 fn Driver.is_worth_waiting(self) -> Bool {
@@ -85,8 +109,12 @@ fn Driver.minutes_to_clear(self, street: Street) -> Int? {
   }
 
   (start, way_there) = try @approach(from, street)
+  minutes + way_there + (try @minutes_from_start(start, street))
+}
+
+fn Driver.minutes_from_start(self, start: Junction, street: Street) -> Int? {
   way_to_tip = try @minutes_between(street.other_end(start), :tip)
-  minutes + way_there + lifting_minutes(@bins_left[Int(street)]) + way_to_tip
+  lifting_minutes(@bins_left[Int(street)]) + way_to_tip
 }
 
 // The end of a street that can be reached first, and how many minutes away that is.

@@ -43,3 +43,45 @@ test "a blocked street is put off, and waited for only if it will reopen in time
   expect job_at_h4([:gas_street], 100, at(9, 0), in_time) == :waiting
   expect job_at_h4([:gas_street], 100, at(9, 0), too_late) is :driving(_, :tip)
 }
+
+test "a crew has time for a street up to the very minute, however few bins are left" {
+  bins_left = List.filled(Street.all.size, each(1, 5, 9))
+  conditions = Conditions {}
+  for junction in Junction.all {
+    for street in Street.all {
+      early = Driver { now: 0, blocked: [], junction, load: 0, round: [], bins_left, conditions }
+      last = conditions.closing - (early.minutes_to_clear(street) else panic("nothing is blocked"))
+      expect Driver { ..early, now: last }.has_time_for(street)
+      expect not Driver { ..early, now: last + 1 }.has_time_for(street)
+    }
+  }
+}
+
+fn job_at_market(round: [Street], aim: Street?, now: Int) -> Job {
+  bins_left = List.filled(Street.all.size, 40)
+  conditions = Conditions {}
+  Driver {
+    now,
+    blocked: [],
+    junction: :market,
+    load: 0,
+    round,
+    bins_left,
+    conditions,
+    aim,
+  }.next_job()
+}
+
+test "a crew keeps to the street that it set out for, while that's still its own" {
+  round = [Street.cheapside, :ferry_lane]
+  expect job_at_market(round, none, at(9, 0)) is :driving(_, :street(:cheapside))
+  expect job_at_market(round, :ferry_lane, at(9, 0)) is :driving(_, :street(:ferry_lane))
+  expect job_at_market([:cheapside], :ferry_lane, at(9, 0)) is :driving(_, :street(:cheapside))
+}
+
+// With Town Bridge shut, Ferry Lane takes 40 minutes by way of Iron Bridge. Once it reopens, the
+// street's other end is nearer, but starting there takes 41.
+test "a crew keeps to the far end of its street, if there's no time to start at the near one" {
+  expect job_at_market([:ferry_lane], :ferry_lane, at(13, 50)) is :driving(_, :street(:ferry_lane))
+  expect job_at_market([:ferry_lane], :ferry_lane, at(13, 51)) is :driving(_, :depot)
+}

@@ -134,7 +134,7 @@ pub table Link   | label: Str       | from: Junction | to: Junction | minutes: I
   iron_bridge    | "Iron Bridge"    | :d5            | :e5          | 7
 }
 
-const street_minutes = 3
+pub const street_minutes = 3
 
 // Short cuts with no name and no bins. They're never blocked.
 const cuts: List<(Junction, Junction)> = [

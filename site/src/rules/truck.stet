@@ -7,12 +7,13 @@ import ./town { Crew, Junction, Lane, Street }
 pub data Stint { job: Job, minutes: Int, done: Int = 0 }
 
 // `junction` is where the truck will be when its stint ends, and `round` has the streets that it
-// has yet to finish.
+// has yet to finish. `aim` is the one that it has set out for.
 pub data Truck {
   crew: Crew,
   junction: Junction,
   stint: Stint,
   round: List<Street>,
+  aim: Street? = none,
   last_at_tip: Int? = none,
 }
 
@@ -29,6 +30,7 @@ pub fn Stint.minutes_left(self) -> Int { @minutes - @done }
 
 pub fn Truck.begin(edit self, job: Job, minutes: Int, now: Int) {
   @stint = Stint { job, minutes }
+  @aim = if job is :driving(_, :street(street)) { street } else { none }
   match job {
     :driving(road, _) => @junction = road.to
     :lifting(street, from, _) => @junction = street.other_end(from)
@@ -64,6 +66,7 @@ pub fn Truck.take_on(edit self, street: Street) {
 
   streets = (@round + [street]).sorted_by(other => (other.crew != @crew, Int(other)))
   @round.clear()
+  @aim = none
   for index, next in streets {
     invariant is_permutation(@round, streets[..index])
 

@@ -172,6 +172,7 @@ fn World.begin_next_job(edit self, crew: Crew, now: Int) {
     round: @truck(crew).round,
     bins_left: @bins,
     conditions: @conditions,
+    aim: @truck(crew).aim,
   }.next_job()
 
   minutes = match job {
