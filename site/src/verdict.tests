@@ -18,6 +18,15 @@ test "Monday was lost at 12:19, and its rescue saves all eleven streets" {
   expect tab.texts(css("#recorded .tally .status-red")) == ["11 red"]
 }
 
+test "the rescue leaves broken-down Alder where it stands" {
+  set_time_limit(120s)
+  tab = open_reviewed("Monday Burst hose")
+  tab.click("Try the rescue")
+  for id in ["recorded", "tried"] {
+    expect tab.attribute(css("#{id} .truck.crew-alder"), "transform") == "translate(180.0 65.7)"
+  }
+}
+
 test "Thursday was lost before the wall could have known" {
   set_time_limit(120s)
   tab = open_reviewed("Thursday Gale warning")

@@ -45,15 +45,13 @@ pub fn Move.pose_at(self, part: F64) -> Pose {
 }
 
 fn truck_pose(world: World, crew: Crew) -> Pose {
-  truck = world.truck(crew)
-  from = match truck.stint.job {
-    :driving(road, _) => road.from
-    :lifting(_, start, _) => start
-    :tipping | :waiting | :parked | :broken_down => return standing_pose(truck.junction, crew)
+  match world.truck(crew).place() {
+    :at(junction) => standing_pose(junction, crew)
+    :between(from, to, way) => Pose {
+      point: along(from, to, F64(way.part) / F64(way.whole)),
+      angle: heading(from, to),
+    }
   }
-
-  part = F64(truck.stint.done) / F64(truck.stint.minutes)
-  Pose { point: along(from, truck.junction, part), angle: heading(from, truck.junction) }
 }
 
 // The depot and the tip have a bay for each truck.
@@ -90,4 +88,15 @@ test "a truck at a junction glides on into its next road" {
   expect moves(world)[0].pose_at(0.0) == Pose { point: Point { x: 180.0, y: 340.0 }, angle: 0.0 }
   halfway = moves(world)[0].pose_at(0.5)
   expect (halfway.point.y.round(), halfway.angle) == (328.0, -90.0)
+}
+
+// At 06:45 Alder is halfway along Bailey Road, which runs from x = 180 to x = 70.
+test "a truck whose street is handed over drives out from where it stood" {
+  var world = World()
+  _ = world.run_until(6 * 60 + 45)
+  world.hear(:handover(:bailey_road, :cedar))
+  for x in [125.0, 97.5, 70.0] {
+    expect truck_pose(world, :alder).point == Point { x, y: 270.0 }
+    _ = world.run_until(world.now + 1)
+  }
 }

@@ -1,10 +1,15 @@
 import ./driver { Job }
 import ./routes { nearer_end, usual_minutes }
-import ./town { Crew, Junction, Lane, Street }
+import ./town { Crew, Junction, Lane, Road, Street }
 
 // A job, how many minutes it takes, and how many of those have been worked. Standing idle has its
 // minutes too, so that when a crew next thinks doesn't depend on when anyone looks at it.
-pub data Stint { job: Job, minutes: Int, done: Int = 0 }
+// `head_start` is how much of its road was already behind the truck when the job began.
+pub data Stint { job: Job, minutes: Int, done: Int = 0, head_start: Fraction = Fraction {} }
+
+pub data Fraction { part: Int = 0, whole: Int = 1 }
+
+pub type Place = at(Junction) | between(from: Junction, to: Junction, way: Fraction)
 
 // `junction` is where the truck will be when its stint ends, and `round` has the streets that it
 // has yet to finish. `aim` is the one that it has set out for.
@@ -27,6 +32,20 @@ pub fn Truck.new(crew: Crew) -> Truck {
 }
 
 pub fn Stint.minutes_left(self) -> Int { @minutes - @done }
+
+fn Stint.way(self) -> Fraction {
+  if @done == 0 { return @head_start }
+  Fraction { part, whole } = @head_start
+  Fraction { part: part * @minutes + (whole - part) * @done, whole: whole * @minutes }
+}
+
+pub fn Truck.place(self) -> Place {
+  match @stint.job {
+    :driving(road, _) => :between(road.from, @junction, @stint.way())
+    :lifting(_, from, _) => :between(from, @junction, @stint.way())
+    :tipping | :waiting | :parked | :broken_down => :at(@junction)
+  }
+}
 
 pub fn Truck.begin(edit self, job: Job, minutes: Int, now: Int) {
   @stint = Stint { job, minutes }
@@ -53,10 +72,9 @@ pub fn Truck.give_up(edit self, street: Street) {
   :lifting(current, from, _) = @stint.job else return
   if current != street or @stint.minutes_left() == 0 { return }
 
-  forward = Lane.street(street).road()
-  road = if forward.from == from { forward } else { forward.reversed() }
-  done = @stint.done * road.minutes / @stint.minutes
-  @stint = Stint { job: :driving(road, :leaving), minutes: road.minutes, done }
+  road = Road { ..Lane.street(street).road(), from, to: @junction }
+  minutes = road.minutes - @stint.done * road.minutes / @stint.minutes
+  @stint = Stint { job: :driving(road, :leaving), minutes, head_start: @stint.way() }
 }
 
 // The crew plans the rest of its round afresh, with its own streets in their usual order. So if
