@@ -1,6 +1,6 @@
 // Where things go on the map.
 import ../rules/town { Crew, Junction, Street }
-import ../rules/world { World }
+import ../rules/world { Span, World }
 
 pub data Point { x: F64, y: F64 }
 
@@ -66,16 +66,24 @@ fn standing_pose(junction: Junction, crew: Crew) -> Pose {
 }
 
 // The two ends of the stretch of a street whose bins are still full.
-pub fn stretch_left(world: World, street: Street) -> (Point, Point) {
-  var start = street.from
-  if world.holder(street) is some(crew)
-      and world.truck(crew).stint.job is :lifting(current, from, _) {
-    if current == street { start = from }
+pub fn stretch_left(world: World, spans: [Span], street: Street) -> (Point, Point) {
+  start = if 0 < world.bins_left(street) < street.bins {
+    end_begun_at(spans, street)
+  } else {
+    street.from
   }
 
   end = street.other_end(start)
   done = 1.0 - F64(world.bins_left(street)) / F64(street.bins)
   (along(start, end, done), along(start, end, 1.0))
+}
+
+fn end_begun_at(spans: [Span], street: Street) -> Junction {
+  for span in reverse spans {
+    if span.job is :lifting(worked, from, _) and worked == street { return from }
+  }
+
+  street.from
 }
 
 expect label_angle(:b3, :a3) == 0.0 and label_angle(:b1, :b2) == -90.0
