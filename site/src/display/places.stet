@@ -47,11 +47,13 @@ pub fn Move.pose_at(self, part: F64) -> Pose {
 fn truck_pose(world: World, crew: Crew) -> Pose {
   match world.truck(crew).place() {
     :at(junction) => standing_pose(junction, crew)
-    :between(from, to, way) => Pose {
-      point: along(from, to, F64(way.part) / F64(way.whole)),
-      angle: heading(from, to),
-    }
+    :between(from, to, part) => Pose { point: along(from, to, part), angle: heading(from, to) }
   }
+}
+
+// Each truck is drawn at the same point, facing the same way, before and after a handover.
+pub proof fn a_handover_moves_no_truck(world: World, street: Street, taker: Crew, crew: Crew) {
+  claim identical(truck_pose(world.with_handover(street, taker), crew), truck_pose(world, crew))
 }
 
 // The depot and the tip have a bay for each truck.

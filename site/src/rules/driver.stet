@@ -34,6 +34,13 @@ pub data Driver {
 pub fn lifting_minutes(bins: Int) -> Int { bins.ceil_div(bins_a_minute) }
 
 pub fn Driver.next_job(self) -> Job {
+  // A crew starts only a street of its own round, and only if all of it will fit aboard.
+  claim if result is :lifting(street, _, bin_kg) {
+    @round.has(street)
+      and bin_kg > 0
+      and @load + @bins_left[Int(street)] * bin_kg <= ledger.capacity_kg
+  }
+
   if @junction == :tip and @load > 0 and @now <= @conditions.closing { return :tipping }
   if @aim is some(street) and @keep_to(street) is some(job) { return job }
   if @round.first_where(street => @has_time_for(street)) is some(street) {

@@ -35,10 +35,10 @@ pub data Blockage { lane: Lane, until: Int }
 
 pub data Conditions {
   closing: Int = clock.usual_closing,
-  queue_minutes: Int = 0,
+  queue_minutes: QueueMinutes = 0,
   blockages: List<Blockage> = [],
   repaired_at: List<Int> = List.filled(Crew.all.size, 0),
-  district_bin_kg: List<Int> = List.filled(Crew.all.size, usual_bin_kg),
+  district_bin_kg: List<BinKg> = List.filled(Crew.all.size, usual_bin_kg),
 }
 
 pub fn Conditions.block(edit self, lane: Lane, until: Int) {
@@ -57,6 +57,8 @@ pub fn Conditions.reopenings(self, minute: Int) -> List<Int> {
 
 // Without news, an idle crew has reason to think again only when a lane reopens or the tip shuts.
 pub fn Conditions.idle_minutes(self, now: Int) -> Int {
+  claim result > 0
+
   until_shut = if now <= @closing { @closing + 1 - now } else { tomorrow }
   reopening = @reopenings(now).min() else return until_shut
   min(reopening - now, until_shut)

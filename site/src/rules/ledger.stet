@@ -44,7 +44,9 @@ pub fn Ledger.totals(self) -> Totals {
 
 pub fn Ledger.lift(edit self, crew: Crew, street: Street, kg: Int) {
   require 0 <= kg <= capacity_kg - @load(crew)
+  proved require 0 <= kg <= capacity_kg - @load(crew)
   claim @load(crew) == old @load(crew) + kg
+  claim every other: Crew { other == crew or @load(other) == (old self).load(other) }
   claim @collected_from(street) == old @collected_from(street) + kg
 
   @by_street[Int(street)] += kg
@@ -53,6 +55,7 @@ pub fn Ledger.lift(edit self, crew: Crew, street: Street, kg: Int) {
 
 pub fn Ledger.tip(edit self, crew: Crew, at: Int) {
   claim @load(crew) == 0
+  claim every other: Crew { other == crew or @load(other) == (old self).load(other) }
   claim is_permutation(@tickets, old @tickets + [Ticket { crew, at, kg: old @load(crew) }])
 
   @tickets.push(Ticket { crew, at, kg: @by_truck[Int(crew)] })

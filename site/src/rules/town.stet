@@ -167,7 +167,7 @@ pub fn Lane.road(self) -> Road {
 }
 
 // Any street, link or cut. It can be driven both ways.
-pub data Road { from: Junction, to: Junction, minutes: Int, lane: Lane? = none }
+pub data Road { from: Junction, to: Junction, minutes: Int, lane: Lane? = none } where minutes > 0
 
 pub const roads: List<Road> = Street.all.map(street => Lane.street(street).road())
   + Link.all.map(link => Lane.link(link).road())

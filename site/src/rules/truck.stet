@@ -5,11 +5,10 @@ import ./town { Crew, Junction, Lane, Road, Street }
 // A job, how many minutes it takes, and how many of those have been worked. Standing idle has its
 // minutes too, so that when a crew next thinks doesn't depend on when anyone looks at it.
 // `head_start` is how much of its road was already behind the truck when the job began.
-pub data Stint { job: Job, minutes: Int, done: Int = 0, head_start: Fraction = Fraction {} }
+pub data Stint { job: Job, minutes: Int, done: Int = 0, head_start: F64 = 0.0 }
 
-pub data Fraction { part: Int = 0, whole: Int = 1 }
-
-pub type Place = at(Junction) | between(from: Junction, to: Junction, way: Fraction)
+// `part` is how much of the way the truck has come, from 0 to 1.
+pub type Place = at(Junction) | between(from: Junction, to: Junction, part: F64)
 
 // `junction` is where the truck will be when its stint ends, and `round` has the streets that it
 // has yet to finish. `aim` is the one that it has set out for.
@@ -33,10 +32,9 @@ pub fn Truck.new(crew: Crew) -> Truck {
 
 pub fn Stint.minutes_left(self) -> Int { @minutes - @done }
 
-fn Stint.way(self) -> Fraction {
+fn Stint.way(self) -> F64 {
   if @done == 0 { return @head_start }
-  Fraction { part, whole } = @head_start
-  Fraction { part: part * @minutes + (whole - part) * @done, whole: whole * @minutes }
+  @head_start + (1.0 - @head_start) * F64(@done) / F64(@minutes)
 }
 
 pub fn Truck.place(self) -> Place {
@@ -67,6 +65,8 @@ pub fn Truck.rouse(edit self) {
 pub fn Truck.give_up(edit self, street: Street) {
   claim not @round.has(street)
   claim every other in old @round { other == street or @round.has(other) }
+  claim @round == (old @round).filter(other => other != street)
+  claim identical(@place(), old @place())
 
   @round.retain(other => other != street)
   :lifting(current, from, _) = @stint.job else return
@@ -81,6 +81,7 @@ pub fn Truck.give_up(edit self, street: Street) {
 // it's given several streets at once, it doesn't matter which it hears of first.
 pub fn Truck.take_on(edit self, street: Street) {
   claim is_permutation(@round, old @round + [street])
+  claim identical(@stint, old @stint) and @junction == old @junction
 
   streets = (@round + [street]).sorted_by(other => (other.crew != @crew, Int(other)))
   @round.clear()

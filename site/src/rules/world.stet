@@ -25,13 +25,54 @@ pub type World {
   trucks: List<Truck>,
   bins: List<Int>,
 }
+  claim @trucks.size == Crew.all.size and @bins.size == Street.all.size
+  claim every bins in @bins { bins >= 0 }
+  // An uncollected street is on some round, and a collected one is on none.
+  claim every street: Street {
+    (@bins[Int(street)] > 0) == any crew: Crew { @trucks[Int(crew)].round.has(street) }
+  }
+  // No street is on two rounds, or twice on one.
+  claim every street: Street {
+    every crew: Crew {
+      every other: Crew {
+        crew == other
+          or not (@trucks[Int(crew)].round.has(street) and @trucks[Int(other)].round.has(street))
+      }
+    }
+  }
+  claim every crew: Crew { has_no_repeats(@trucks[Int(crew)].round) }
+  claim every crew: Crew {
+    can_finish_its_job(@trucks[Int(crew)], @ledger.load(crew), @bins)
+  }
+
+spec fn has_no_repeats(round: [Street]) -> Bool {
+  every street: Street { round.count_of(street) <= 1 }
+}
+
+// A crew that's lifting is on one of its own streets. It has room for all the bins that are left
+// there, and just the minutes that they'll take.
+spec fn can_finish_its_job(truck: Truck, load: Int, bins: [Int]) -> Bool {
+  minutes = truck.stint.minutes - truck.stint.done
+  if truck.stint.done < 0 or minutes < 0 { return false }
+  :lifting(street, _, bin_kg) = truck.stint.job else return true
+  left = bins.get(Int(street)) else return false
+  minutes == 0
+    or (truck.round.has(street)
+      and bin_kg > 0
+      and load + left * bin_kg <= ledger.capacity_kg
+      and (minutes - 1) * driver.bins_a_minute < left <= minutes * driver.bins_a_minute)
+}
 
 pub fn World.new() -> World {
+  trucks = Crew.all.map(crew => Truck(crew))
+  prove every street: Street { trucks[Int(street.crew)].round.has(street) }
+  prove has_no_repeats(Street.all)
+
   World {
     now: clock.day_start,
     conditions: Conditions {},
     ledger: Ledger(),
-    trucks: Crew.all.map(crew => Truck(crew)),
+    trucks,
     bins: Street.all.map(street => street.bins),
   }
 }
@@ -42,6 +83,9 @@ pub fn World.bins_left(self, street: Street) -> Int { @bins[Int(street)] }
 
 // The crew that has a street to do, or none once it's collected.
 pub fn World.holder(self, street: Street) -> Crew? {
+  claim (result is none) == (@bins_left(street) == 0)
+  claim every crew: Crew { (result == crew) == @truck(crew).round.has(street) }
+
   Crew.all.first_where(crew => @truck(crew).round.has(street))
 }
 
@@ -60,8 +104,15 @@ pub fn World.is_news(self, news: News) -> Bool {
 }
 
 pub fn World.hear(edit self, news: News) {
+  // No news, not even a handover, moves any weight, any bin or any truck.
+  claim identical(@ledger, old @ledger) and @now == old @now
+  claim every street: Street { @bins_left(street) == (old self).bins_left(street) }
+  claim every crew: Crew {
+    identical(@truck(crew).place(), (old self).truck(crew).place())
+  }
+
   if not @is_news(news) { return }
-  for edit truck in @trucks { truck.rouse() }
+  @rouse_crews()
   match news {
     :breakdown(crew, until) => @conditions.repaired_at[Int(crew)] = until
     :blockage(lane, until) => @conditions.block(lane, until)
@@ -70,6 +121,17 @@ pub fn World.hear(edit self, news: News) {
     :tip_closing(time) => @conditions.closing = time
     :handover(street, crew) => @hand_over(street, crew)
   }
+}
+
+fn World.rouse_crews(edit self) {
+  claim identical(self, World { ..old self, trucks: @trucks })
+  claim every crew: Crew {
+    identical(@truck(crew).place(), (old self).truck(crew).place())
+  }
+
+  claim every crew: Crew { @truck(crew).round == (old self).truck(crew).round }
+
+  for edit truck in @trucks { truck.rouse() }
 }
 
 pub fn World.can_hand_over(self, street: Street, crew: Crew) -> Bool {
@@ -84,10 +146,40 @@ pub fn World.with_handover(self, street: Street, crew: Crew) -> World {
 
 fn World.hand_over(edit self, street: Street, crew: Crew) {
   // A handover moves work between crews, and never weight.
-  claim identical(@ledger, old @ledger) and @bins == old @bins
+  claim identical(self, World { ..old self, trucks: @trucks })
+  claim every other: Street {
+    every each: Crew {
+      @truck(each).round.has(other)
+        == if other == street {
+          each == crew and @bins_left(street) > 0
+        } else {
+          (old self).truck(each).round.has(other)
+        }
+    }
+  }
 
-  for edit truck in @trucks { truck.give_up(street) }
+  claim every each: Crew {
+    identical(@truck(each).place(), (old self).truck(each).place())
+  }
+
+  holder = @holder(street) else return
+  @trucks[Int(holder)].give_up(street)
+  prove can_finish_its_job(@trucks[Int(holder)], @ledger.load(holder), @bins)
+  prove every each: Crew {
+    can_finish_its_job(@trucks[Int(each)], @ledger.load(each), @bins)
+  }
+
+  prove @trucks[Int(crew)].round.count_of(street) == 0
+  prove every each: Crew { has_no_repeats(@trucks[Int(each)].round) }
   @trucks[Int(crew)].take_on(street)
+  prove can_finish_its_job(@trucks[Int(crew)], @ledger.load(crew), @bins)
+  prove every each: Crew { @trucks[Int(each)].round.has(street) == (each == crew) }
+  prove every other: Street {
+    every each: Crew {
+      other == street
+        or @trucks[Int(each)].round.has(other) == (old @trucks)[Int(each)].round.has(other)
+    }
+  }
 }
 
 // Lets time pass with no more news, and returns what the trucks did meanwhile.
@@ -141,13 +233,13 @@ fn World.run_crew(edit self, crew: Crew, until: Int) -> List<Span> {
 }
 
 fn World.next_span(edit self, crew: Crew, from: Int, limit: Int) -> Span {
+  proved require from < limit
+
   repaired_at = @conditions.repaired_at[Int(crew)]
   if repaired_at > from { return @await_repair(crew, from, min(repaired_at, limit)) }
 
   if @truck(crew).stint.minutes_left() == 0 { @begin_next_job(crew, from) }
-
-  stint = copy @truck(crew).stint
-  @work(crew, stint.job, from, min(from + stint.minutes_left(), limit))
+  @work(crew, from, min(from + @truck(crew).stint.minutes_left(), limit))
 }
 
 fn World.await_repair(self, crew: Crew, from: Int, until: Int) -> Span {
@@ -164,6 +256,8 @@ fn World.await_repair(self, crew: Crew, from: Int, until: Int) -> Span {
 }
 
 fn World.begin_next_job(edit self, crew: Crew, now: Int) {
+  claim @truck(crew).stint.minutes_left() > 0
+
   job = Driver {
     now,
     blocked: @conditions.blocked_at(now),
@@ -185,18 +279,40 @@ fn World.begin_next_job(edit self, crew: Crew, now: Int) {
   @trucks[Int(crew)].begin(job, minutes, now)
 }
 
-fn World.work(edit self, crew: Crew, job: Job, from: Int, until: Int) -> Span {
-  load_before = @ledger.load(crew)
-  @trucks[Int(crew)].stint.done += until - from
-  is_finished = @truck(crew).stint.minutes_left() == 0
+fn World.work(edit self, crew: Crew, from: Int, until: Int) -> Span {
+  proved require 0 < until - from <= @truck(crew).stint.minutes_left()
 
+  load_before = @ledger.load(crew)
+  job = copy @truck(crew).stint.job
   if job is :lifting(street, _, bin_kg) {
-    bins = min(@bins_left(street), (until - from) * driver.bins_a_minute)
-    @bins[Int(street)] -= bins
-    @ledger.lift(crew, street, bins * bin_kg)
-    if is_finished { @trucks[Int(crew)].round.retain(other => other != street) }
+    @lift_bins(crew, street, bin_kg, until - from)
+  } else {
+    @trucks[Int(crew)].stint.done += until - from
   }
 
+  is_finished = @truck(crew).stint.minutes_left() == 0
   if job == :tipping and is_finished { @ledger.tip(crew, until) }
   Span { crew, job, from, until, load_before, load_after: @ledger.load(crew), is_finished }
+}
+
+fn World.lift_bins(edit self, crew: Crew, street: Street, bin_kg: Int, minutes: Int) {
+  proved require @truck(crew).stint.job is :lifting(worked, _, kg)
+    and (worked, kg) == (street, bin_kg)
+  proved require 0 < minutes <= @truck(crew).stint.minutes_left()
+
+  bins = min(@bins_left(street), minutes * driver.bins_a_minute)
+  @bins[Int(street)] -= bins
+  @ledger.lift(crew, street, bins * bin_kg)
+
+  edit truck = @trucks[Int(crew)]
+  truck.stint.done += minutes
+  if truck.stint.minutes_left() == 0 { truck.round.retain(other => other != street) }
+
+  prove can_finish_its_job(@trucks[Int(crew)], @ledger.load(crew), @bins)
+  prove every other: Street {
+    every each: Crew {
+      @trucks[Int(each)].round.has(other)
+        == ((old @trucks)[Int(each)].round.has(other) and @bins[Int(other)] > 0)
+    }
+  }
 }
