@@ -3,14 +3,13 @@ import ./clock { at }
 // Every street here has 40 bins left, which weigh 560 kg and take 10 minutes. From h4, Gas Street
 // ends 13 minutes from the tip, and h4 itself is 10 from it.
 fn job_at_h4(round: [Street], load: Int, now: Int, conditions: Conditions = Conditions {}) -> Job {
-  bins_left = List.filled(Street.all.size, 40)
+  stops = round.map(street => Stop { street, bins: 40 })
   Driver {
     now,
     blocked: conditions.blocked_at(now),
     junction: :h4,
     load,
-    round,
-    bins_left,
+    round: stops,
     conditions,
   }.next_job()
 }
@@ -45,31 +44,22 @@ test "a blocked street is put off, and waited for only if it will reopen in time
 }
 
 test "a crew has time for a street up to the very minute, however few bins are left" {
-  bins_left = List.filled(Street.all.size, each(1, 5, 9))
+  bins = each(1, 5, 9)
   conditions = Conditions {}
   for junction in Junction.all {
-    for street in Street.all {
-      early = Driver { now: 0, blocked: [], junction, load: 0, round: [], bins_left, conditions }
-      last = conditions.closing - (early.minutes_to_clear(street) else panic("nothing is blocked"))
-      expect Driver { ..early, now: last }.has_time_for(street)
-      expect not Driver { ..early, now: last + 1 }.has_time_for(street)
+    for stop in Street.all.map(street => Stop { street, bins }) {
+      early = Driver { now: 0, blocked: [], junction, load: 0, round: [], conditions }
+      last = conditions.closing - (early.minutes_to_clear(stop) else panic("nothing is blocked"))
+      expect Driver { ..early, now: last }.has_time_for(stop)
+      expect not Driver { ..early, now: last + 1 }.has_time_for(stop)
     }
   }
 }
 
 fn job_at_market(round: [Street], aim: Street?, now: Int) -> Job {
-  bins_left = List.filled(Street.all.size, 40)
+  stops = round.map(street => Stop { street, bins: 40 })
   conditions = Conditions {}
-  Driver {
-    now,
-    blocked: [],
-    junction: :market,
-    load: 0,
-    round,
-    bins_left,
-    conditions,
-    aim,
-  }.next_job()
+  Driver { now, blocked: [], junction: :market, load: 0, round: stops, conditions, aim }.next_job()
 }
 
 test "a crew keeps to the street that it set out for, while that's still its own" {

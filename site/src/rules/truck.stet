@@ -1,4 +1,5 @@
-import ./driver { Job }
+import ./driver { Driver, Job, Stop }
+import ./events { Conditions }
 import ./routes { nearer_end, usual_minutes }
 import ./town { Crew, Junction, Lane, Road, Street }
 
@@ -45,7 +46,16 @@ pub fn Truck.place(self) -> Place {
   }
 }
 
-pub fn Truck.begin(edit self, job: Job, minutes: Int, now: Int) {
+pub fn Truck.begin_next_job(edit self, round: [Stop], load: Int, conditions: Conditions, now: Int) {
+  blocked = conditions.blocked_at(now)
+  job = Driver { now, blocked, junction: @junction, load, round, conditions, aim: @aim }.next_job()
+  minutes = match job {
+    :driving(road, _) => road.minutes
+    :lifting(street, _, _) => driver.lifting_minutes(driver.bins_on(round, street))
+    :tipping => conditions.tipping_minutes()
+    :waiting | :parked | :broken_down => conditions.idle_minutes(now)
+  }
+
   @stint = Stint { job, minutes }
   @aim = if job is :driving(_, :street(street)) { street } else { none }
   match job {

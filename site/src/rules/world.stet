@@ -1,6 +1,6 @@
 // The town at one minute. A World holds no events, so nothing worked out from it can see ahead.
 import ./clock
-import ./driver { Driver, Job }
+import ./driver { Job, Stop }
 import ./events { Conditions, Event, News }
 import ./ledger { Ledger }
 import ./routes
@@ -258,25 +258,14 @@ fn World.await_repair(self, crew: Crew, from: Int, until: Int) -> Span {
 fn World.begin_next_job(edit self, crew: Crew, now: Int) {
   claim @truck(crew).stint.minutes_left() > 0
 
-  job = Driver {
-    now,
-    blocked: @conditions.blocked_at(now),
-    junction: @truck(crew).junction,
-    load: @ledger.load(crew),
-    round: @truck(crew).round,
-    bins_left: @bins,
-    conditions: @conditions,
-    aim: @truck(crew).aim,
-  }.next_job()
+  round = @stops(crew)
+  @trucks[Int(crew)].begin_next_job(round, @ledger.load(crew), @conditions, now)
+}
 
-  minutes = match job {
-    :driving(road, _) => road.minutes
-    :lifting(street, _, _) => driver.lifting_minutes(@bins_left(street))
-    :tipping => @conditions.tipping_minutes()
-    :waiting | :parked | :broken_down => @conditions.idle_minutes(now)
-  }
+fn World.stops(self, crew: Crew) -> List<Stop> {
+  claim every street in @truck(crew).round { driver.bins_on(result, street) == @bins_left(street) }
 
-  @trucks[Int(crew)].begin(job, minutes, now)
+  @truck(crew).round.map(street => Stop { street, bins: @bins[Int(street)] })
 }
 
 fn World.work(edit self, crew: Crew, from: Int, until: Int) -> Span {
