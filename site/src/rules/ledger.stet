@@ -16,6 +16,9 @@ pub type Ledger {
   // No truck is overloaded, or tips what it never had.
   claim every load in @by_truck { 0 <= load <= capacity_kg }
   claim @by_street.size == Street.all.size and @by_truck.size == Crew.all.size
+  claim @tickets.sorted((one, other) => order_of(one) < order_of(other))
+
+fn order_of(ticket: Ticket) -> (Int, Int, Int) { (ticket.at, Int(ticket.crew), ticket.kg) }
 
 pub fn Ledger.new() -> Ledger {
   Ledger {
@@ -48,6 +51,10 @@ pub fn Ledger.lift(edit self, crew: Crew, street: Street, kg: Int) {
   claim @load(crew) == old @load(crew) + kg
   claim every other: Crew { other == crew or @load(other) == (old self).load(other) }
   claim @collected_from(street) == old @collected_from(street) + kg
+  claim every account: Account {
+    @balance(account)
+      == (old self).balance(account) + if account == :kg_from(street) { kg } else { 0 }
+  }
 
   @by_street[Int(street)] += kg
   @by_truck[Int(crew)] += kg
@@ -57,10 +64,47 @@ pub fn Ledger.tip(edit self, crew: Crew, at: Int) {
   claim @load(crew) == 0
   claim every other: Crew { other == crew or @load(other) == (old self).load(other) }
   claim is_permutation(@tickets, old @tickets + [Ticket { crew, at, kg: old @load(crew) }])
+  claim every account: Account {
+    @balance(account)
+      == (old self).balance(account)
+        + Int(account == :copies_of(Ticket { crew, at, kg: old @load(crew) }))
+  }
 
   @tickets.push(Ticket { crew, at, kg: @by_truck[Int(crew)] })
   @by_truck[Int(crew)] = 0
 
   // The crews are run one after another, so their tickets don't arrive in order of time.
-  @tickets.sort_by(ticket => (ticket.at, Int(ticket.crew)))
+  @tickets.sort_by(ticket => order_of(ticket))
+}
+
+// To a proof, the streets' weights and the tickets are numbers that each crew adds to, so the order
+// in which the crews are run can't matter.
+pub type Account = kg_from(Street) | copies_of(Ticket)
+
+pub spec fn Ledger.balance(self, account: Account) -> Int {
+  match account {
+    :kg_from(street) => @by_street[Int(street)]
+    :copies_of(ticket) => @tickets.count_of(ticket)
+  }
+}
+
+pub proof fn loads_and_balances_are_all(one: Ledger, other: Ledger) {
+  require every crew: Crew { one.load(crew) == other.load(crew) }
+  require every account: Account { one.balance(account) == other.balance(account) }
+  claim identical(one, other)
+
+  prove every i, crew in Crew.all { Int(crew) == i and one.load(crew) == other.load(crew) }
+  prove one.by_truck == other.by_truck
+  prove every i, street in Street.all {
+    Int(street) == i and one.balance(:kg_from(street)) == other.balance(:kg_from(street))
+  }
+
+  prove one.by_street == other.by_street
+  prove every ticket: Ticket {
+    one.tickets.count_of(ticket) == other.tickets.count_of(ticket)
+  } by {
+    prove one.balance(:copies_of(ticket)) == other.balance(:copies_of(ticket))
+  }
+
+  permutation_sorted(one.tickets, other.tickets, (a, b) => order_of(a) < order_of(b))
 }
