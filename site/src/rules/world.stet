@@ -2,10 +2,13 @@
 import ./clock
 import ./driver { Job, Stop }
 import ./events { Conditions, Event, News }
-import ./ledger { Ledger }
+import ./ledger { Account, Ledger }
 import ./routes
+import ./solo { Solo }
 import ./town { Crew, Street }
 import ./truck { Truck }
+
+part proofs/world
 
 // A stretch of one truck's day. `is_finished` says whether it saw the job through to its end.
 pub data Span {
@@ -26,6 +29,7 @@ pub type World {
   bins: List<Int>,
 }
   claim @trucks.size == Crew.all.size and @bins.size == Street.all.size
+  claim every crew: Crew { @trucks[Int(crew)].crew == crew }
   claim every bins in @bins { bins >= 0 }
   // An uncollected street is on some round, and a collected one is on none.
   claim every street: Street {
@@ -182,10 +186,65 @@ fn World.hand_over(edit self, street: Street, crew: Crew) {
   }
 }
 
+// One crew's part of the town, as the model in solo.stet has it.
+pub spec fn World.solo(self, crew: Crew) -> Solo {
+  truck = @trucks[Int(crew)]
+  stops = truck.round.map(street => Stop { street, bins: @bins[Int(street)] })
+  Solo { truck, stops, load: @ledger.by_truck[Int(crew)] }
+}
+
+pub spec fn World.solo_at(self, crew: Crew, minute: Int) -> Solo {
+  @solo(crew).after(@conditions, @now, minute)
+}
+
+// What the first few crews would add to an account by some minute.
+spec fn World.added(self, account: Account, crews: Int, minute: Int) -> Int {
+  require 0 <= crews <= Crew.all.size
+
+  if crews == 0 { return 0 }
+  @added(account, crews - 1, minute)
+    + @solo(Crew.all[crews - 1]).adds(account, @conditions, @now, minute)
+}
+
+// Whether this town becomes that one, if each crew lives through each minute with no news.
+pub spec fn World.leads_to(self, later: World) -> Bool {
+  opaque
+
+  @now <= later.now
+    and identical(later.conditions, @conditions)
+    and every crew: Crew { identical(later.solo(crew), @solo_at(crew, later.now)) }
+    and every account: Account {
+      later.ledger.balance(account)
+        == @ledger.balance(account) + @added(account, Crew.all.size, later.now)
+    }
+}
+
 // Lets time pass with no more news, and returns what the trucks did meanwhile.
 pub fn World.run_until(edit self, until: Int) -> List<Span> {
+  claim @now == max(old @now, until) and (old self).leads_to(self)
+
   var spans = List<Span>()
-  for crew in Crew.all { spans.append(@run_crew(crew, until)) }
+  for done, crew in Crew.all {
+    invariant @now == old @now and identical(@conditions, old @conditions)
+    invariant every each: Crew {
+      identical(
+        @solo(each),
+        if Int(each) < done {
+          (old self).solo_at(each, max(@now, until))
+        } else {
+          (old self).solo(each)
+        },
+      )
+    }
+
+    invariant every account: Account {
+      @ledger.balance(account)
+        == (old @ledger).balance(account) + (old self).added(account, done, max(@now, until))
+    }
+
+    spans.append(@run_crew(crew, until))
+  }
+
   @now = max(@now, until)
   spans
 }
@@ -222,9 +281,14 @@ fn World.run_out(take self, crew: Crew, until: Int) -> Outlook {
 
 // No two crews share a street, so each can be run by itself.
 fn World.run_crew(edit self, crew: Crew, until: Int) -> List<Span> {
+  claim has_run(old self, self, crew, @now, max(@now, until))
+
   var spans = List<Span>(), now = @now
   while now < until {
+    invariant @now <= now <= max(@now, until) and has_run(old self, self, crew, @now, now)
+
     span = @next_span(crew, now, until)
+    proof solo.a_pause_changes_nothing((old self).solo(crew), @conditions, @now, now, span.until)
     now = span.until
     spans.push(span)
   }
@@ -234,12 +298,18 @@ fn World.run_crew(edit self, crew: Crew, until: Int) -> List<Span> {
 
 fn World.next_span(edit self, crew: Crew, from: Int, limit: Int) -> Span {
   proved require from < limit
+  claim from < result.until <= limit and has_run(old self, self, crew, from, result.until)
 
   repaired_at = @conditions.repaired_at[Int(crew)]
-  if repaired_at > from { return @await_repair(crew, from, min(repaired_at, limit)) }
+  if repaired_at > from {
+    proof solo.a_broken_truck_does_nothing(@solo(crew), @conditions, from, min(repaired_at, limit))
+    return @await_repair(crew, from, min(repaired_at, limit))
+  }
 
   if @truck(crew).stint.minutes_left() == 0 { @begin_next_job(crew, from) }
-  @work(crew, from, min(from + @truck(crew).stint.minutes_left(), limit))
+  until = min(from + @truck(crew).stint.minutes_left(), limit)
+  proof solo.a_stride_is_its_minutes((old self).solo(crew), @solo(crew), @conditions, from, until)
+  @work(crew, from, until)
 }
 
 fn World.await_repair(self, crew: Crew, from: Int, until: Int) -> Span {
@@ -256,7 +326,17 @@ fn World.await_repair(self, crew: Crew, from: Int, until: Int) -> Span {
 }
 
 fn World.begin_next_job(edit self, crew: Crew, now: Int) {
-  claim @truck(crew).stint.minutes_left() > 0
+  spec before = (old self).solo(crew)
+  claim @truck(crew).stint.done < @truck(crew).stint.minutes
+  claim identical(self, World { ..old self, trucks: @trucks })
+  claim identical(
+    solo.on_next_job(before.truck, before.stops, before.load, @conditions, now),
+    some(@truck(crew)),
+  )
+  claim @truck(crew).round == before.truck.round
+  claim every other: Crew {
+    other == crew or identical(@solo(other), (old self).solo(other))
+  }
 
   round = @stops(crew)
   @trucks[Int(crew)].begin_next_job(round, @ledger.load(crew), @conditions, now)
@@ -270,7 +350,9 @@ fn World.stops(self, crew: Crew) -> List<Stop> {
 
 fn World.work(edit self, crew: Crew, from: Int, until: Int) -> Span {
   proved require 0 < until - from <= @truck(crew).stint.minutes_left()
+  claim has_worked(old self, self, crew, until - from, until) and result.until == until
 
+  proof solo_has_the_bins(self, crew)
   load_before = @ledger.load(crew)
   job = copy @truck(crew).stint.job
   if job is :lifting(street, _, bin_kg) {
@@ -288,8 +370,16 @@ fn World.lift_bins(edit self, crew: Crew, street: Street, bin_kg: Int, minutes: 
   proved require @truck(crew).stint.job is :lifting(worked, _, kg)
     and (worked, kg) == (street, bin_kg)
   proved require 0 < minutes <= @truck(crew).stint.minutes_left()
+  claim has_worked(old self, self, crew, minutes, 0)
 
+  proof solo_has_the_bins(self, crew)
+  prove every other: Crew { other == crew or not @trucks[Int(other)].round.has(street) }
   bins = min(@bins_left(street), minutes * driver.bins_a_minute)
+  spec start = @solo(crew)
+  prove every other: Street {
+    start.lifts(other, minutes) == if other == street { bins } else { 0 }
+  }
+
   @bins[Int(street)] -= bins
   @ledger.lift(crew, street, bins * bin_kg)
 
@@ -297,6 +387,11 @@ fn World.lift_bins(edit self, crew: Crew, street: Street, bin_kg: Int, minutes: 
   truck.stint.done += minutes
   if truck.stint.minutes_left() == 0 { truck.round.retain(other => other != street) }
 
+  prove every other in @trucks[Int(crew)].round {
+    @bins[Int(other)] == start.bins_on(other) - start.lifts(other, minutes)
+  }
+
+  prove start.worked(minutes).load == @ledger.load(crew)
   prove can_finish_its_job(@trucks[Int(crew)], @ledger.load(crew), @bins)
   prove every other: Street {
     every each: Crew {
