@@ -41,7 +41,7 @@ pub spec fn Solo.ready(self, conditions: Conditions, now: Int) -> Solo? {
   // A proof's numbers have no limits, so these have to be ruled out before code is called.
   if not (0 <= @load <= ledger.capacity_kg
       and Int.min_value() <= now <= Int.max_value()
-      and @stops.size <= 1 << 48) {
+      and @stops.size <= Size.max_items()) {
     return none
   }
 

@@ -68,6 +68,8 @@ spec fn can_finish_its_job(truck: Truck, load: Int, bins: [Int]) -> Bool {
 }
 
 pub fn World.new() -> World {
+  claim result.now == clock.day_start
+
   trucks = Crew.all.map(crew => Truck(crew))
   prove every street: Street { trucks[Int(street.crew)].round.has(street) }
   prove has_no_repeats(Street.all)
@@ -125,6 +127,33 @@ pub fn World.hear(edit self, news: News) {
     :tip_closing(time) => @conditions.closing = time
     :handover(street, crew) => @hand_over(street, crew)
   }
+}
+
+// Returns the events that were news.
+pub fn World.hear_all(edit self, due: [Event]) -> List<Event> {
+  claim @now == old @now and result.size <= due.size
+
+  // Handovers that come to nothing change nothing.
+  claim if result.is_empty() { identical(self, old self) }
+
+  var heard = List<Event>()
+  for index, event in due {
+    invariant @now == old @now and heard.size <= index
+    invariant if heard.is_empty() { identical(self, old self) }
+
+    if not @is_news(event.news) { continue }
+    @hear(event.news)
+    heard.push(copy event)
+  }
+
+  heard
+}
+
+// The same, in a form that claims can call.
+pub fn told(world: World, due: [Event]) -> World? {
+  var after = copy world
+  _ = after.hear_all(due)
+  after
 }
 
 fn World.rouse_crews(edit self) {
