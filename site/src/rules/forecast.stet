@@ -1,5 +1,6 @@
 // What the wall expects at one minute. Everything here is worked out from a World, by running a
 // copy of it forward on the estimates that had been given by then.
+import ./clock
 import ./routes
 import ./town { Crew, Street }
 import ./world { Outlook, Span, World }
@@ -9,12 +10,12 @@ pub type Status = collected | on_course | amber | red
 pub type Forecast { statuses: List<Status> }
 
 pub fn Forecast.new(world: World) -> Forecast {
-  claim every street: Street {
-    result.statuses[Int(street)] == status_by_the_brief(world, street)
-  }
+  claim every street: Street { result.status(street) == status_by_the_brief(world, street) }
 
   left = Crew.all.map(crew => world.outlook(crew).left)
-  Forecast { statuses: Street.all.map(street => status(world, street, left)) }
+  statuses = Street.all.map(street => status(world, street, left))
+  prove every index, street in Street.all { statuses[index] == status_by_the_brief(world, street) }
+  Forecast { statuses }
 }
 
 pub fn Forecast.status(self, street: Street) -> Status { @statuses[Int(street)] }
@@ -23,6 +24,11 @@ pub fn Forecast.count(self, wanted: Status) -> Int { @statuses.count(other => ot
 
 // `left` has the streets that each crew is set to miss.
 fn status(world: World, street: Street, left: [List<Street>]) -> Status {
+  proved require left.size == Crew.all.size
+  proved require every crew: Crew { left[Int(crew)] == misses(world, crew) }
+
+  claim result == status_by_the_brief(world, street)
+
   if world.bins_left(street) == 0 { return :collected }
   if not Crew.all.any(crew => left[Int(crew)].has(street)) { return :on_course }
   if Crew.all.any(crew => can_take(world, street, crew, left[Int(crew)])) { :amber } else { :red }
@@ -30,18 +36,45 @@ fn status(world: World, street: Street, left: [List<Street>]) -> Status {
 
 // A street that's set to be missed is amber while some neighbor can take it, and red once none can.
 spec fn status_by_the_brief(world: World, street: Street) -> Status {
-  is_at_risk = any crew: Crew { world.outlook(crew).left.has(street) }
-  has_taker = any crew: Crew { can_take(world, street, crew, world.outlook(crew).left) }
+  opaque
+
   if world.bins_left(street) == 0 { return :collected }
-  if not is_at_risk { :on_course } else if has_taker { :amber } else { :red }
+  if not any crew: Crew { misses(world, crew).has(street) } { return :on_course }
+  if any crew: Crew { could_save(world, street, crew) } { :amber } else { :red }
 }
 
-// A crew has the room and time for a street if it would collect it, tip it, and miss no street
-// that it wasn't going to miss anyway.
-fn can_take(world: World, street: Street, crew: Crew, left_anyway: [Street]) -> Bool {
-  claim if result {
-    routes.is_neighbor(crew, street) and world.holder(street) != crew
+// A neighbor has the room and time for another crew's street if it would collect it, tip it, and
+// miss no street that it wasn't going to miss anyway.
+spec fn could_save(world: World, street: Street, crew: Crew) -> Bool {
+  is_anothers = world.bins_left(street) > 0 and not world.truck(crew).round.has(street)
+  if not (is_anothers and routes.is_neighbor(crew, street)) { return false }
+
+  tried = world.with_handover(street, crew)
+  not misses(tried, crew).has(street)
+    and tried.solo_at(crew, clock.day_end).load == 0
+    and every other in misses(tried, crew) { misses(world, crew).has(other) }
+}
+
+// The streets that a crew would leave, if it lived through the rest of the day with no more news.
+spec fn misses(world: World, crew: Crew) -> [Street] {
+  world.solo_at(crew, clock.day_end).truck.round
+}
+
+// With no more news, the streets that are missed are just those that were amber or red.
+pub proof fn a_forecast_comes_true(world: World, ending: World, street: Street) {
+  require world.leads_to(ending) and ending.now == clock.day_end
+  claim if Forecast(world) returns forecast {
+    (forecast.status(street) is :amber | :red) == (ending.bins_left(street) > 0)
   }
+
+  unfold world.leads_to(ending)
+  prove every crew: Crew { ending.solo(crew).truck.round == misses(world, crew) }
+  prove every crew: Crew { ending.truck(crew).round == misses(world, crew) }
+}
+
+fn can_take(world: World, street: Street, crew: Crew, left_anyway: [Street]) -> Bool {
+  proved require left_anyway == misses(world, crew)
+  claim result == could_save(world, street, crew)
 
   if not world.can_hand_over(street, crew) { return false }
   outlook = world.with_handover(street, crew).outlook(crew)
@@ -56,10 +89,32 @@ pub type Finish = at(Int) | not_today | nothing_to_tip
 pub data Projection { finish: Finish, spans: List<Span>, streets_short: Int }
 
 pub fn projection(world: World, crew: Crew) -> Projection {
+  claim result.streets_short == misses(world, crew).size
+
+  // A crew that's set to miss a street is never shown finishing in time.
+  claim if result.streets_short > 0 {
+    result.finish == :not_today or (result.finish is :at(time) and time > world.conditions.closing)
+  }
+
   likely = world.outlook(crew)
   streets_short = likely.left.size
   whole = if is_complete(likely) { likely } else { world.outlook_without_closing(crew) }
-  Projection { finish: finish_of(whole), spans: whole.spans, streets_short }
+  finish = finish_of(whole)
+
+  // A crew won't start a street that it could only tip in time if a lane reopened meanwhile.
+  if streets_short > 0 and finish.is_by(world.conditions.closing) {
+    return Projection { finish: :not_today, spans: world.outlook(crew).spans, streets_short }
+  }
+
+  Projection { finish, spans: whole.spans, streets_short }
+}
+
+fn Finish.is_by(self, closing: Int) -> Bool {
+  match self {
+    :at(time) => time <= closing
+    :nothing_to_tip => true
+    :not_today => false
+  }
 }
 
 fn is_complete(outlook: Outlook) -> Bool { outlook.left.is_empty() and outlook.load == 0 }
@@ -73,6 +128,8 @@ fn finish_of(outlook: Outlook) -> Finish {
 pub type Answer = can_take(Int) | no_room(Int) | no_time(Int) | cannot_finish | too_far
 
 pub fn answer(world: World, street: Street, crew: Crew) -> Answer {
+  claim (result is :can_take(_)) == could_save(world, street, crew)
+
   if not routes.is_neighbor(crew, street) { return :too_far }
   trial = world.with_handover(street, crew)
   if can_take(world, street, crew, world.outlook(crew).left) {

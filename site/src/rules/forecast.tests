@@ -1,4 +1,5 @@
 import ./clock { Minute, at, day_end }
+import ./days { troubled_days }
 import ./events { Event }
 import ./replay { replay }
 import ./shifts
@@ -78,6 +79,43 @@ test "some handover saves an amber street at no cost, and none saves a red one" 
   expect Forecast(moment.world).status(street) == if can_be_saved { :amber } else { :red }
 }
 
+test "the same is true on troubled days" (seed: Int, minute: Minute) {
+  set_time_limit(120s)
+  for day in troubled_days(seed) {
+    moment = replay(day, minute)
+    forecast = Forecast(moment.world)
+    for street in replay(moment.heard, day_end).world.uncollected() {
+      calls = Crew.all.map(crew => Event { at: minute, news: :handover(street, crew) })
+      can_be_saved = calls.any(call => is_saved_harmlessly(moment.heard, call, street))
+      expect forecast.status(street) == if can_be_saved { :amber } else { :red }
+    }
+  }
+}
+
+test "with no more news, a round that's projected to finish in time does so at that minute" (
+  seed: Int,
+  minute: Minute,
+) {
+  for day in troubled_days(seed) {
+    moment = replay(day, minute)
+    ending = replay(moment.heard, day_end).world
+    for crew in Crew.all {
+      finish = projection(moment.world, crew).finish
+
+      // A truck that breaks down on the weighbridge has reached the gate, if it's mended today.
+      is_through_the_gate = ending.truck(crew).stint.job == :tipping
+        and ending.conditions.repaired_at[Int(crew)] < events.tomorrow
+      if ending.truck(crew).round.is_empty()
+          and (ending.ledger.load(crew) == 0 or is_through_the_gate) {
+        expect finish
+          == (ending.truck(crew).last_at_tip.map(time => Finish.at(time)) else :nothing_to_tip)
+      } else {
+        expect finish == :not_today or (finish is :at(time) and time > ending.conditions.closing)
+      }
+    }
+  }
+}
+
 test "a crew that says yes names a time by closing, and one that says no names a later one" {
   shift = each(shifts.Shift.all)
   for minute in clock.day_start..=day_end by 10 {
@@ -92,4 +130,16 @@ test "a crew that says yes names a time by closing, and one that says no names a
       }
     }
   }
+}
+
+// Alder would reach the tip at 12:39 over the reopened bridge, but it reckons on the long way
+// round.
+test "a crew that's a street short isn't shown finishing with time to spare" {
+  day = [
+    Event { at: at(11, 0), news: :blockage(:link(:town_bridge), at(12, 0)) },
+    Event { at: at(11, 0), news: :tip_closing(at(12, 40)) },
+  ]
+  expect replay(day, day_end).world.truck(:alder).round == [:well_street]
+  expect projection(replay(day, at(11, 0)).world, :alder)
+    is Projection { finish: :not_today, streets_short: 1, .. }
 }

@@ -47,3 +47,16 @@ test "following a route is as quick as can be, and avoids the blocked lanes" (
 
   expect junction == to and driven == quickest
 }
+
+test "a street's neighbors are the crews whose planned rounds come within 15 minutes" {
+  set_time_limit(120s)
+  near =
+    Junction.all.map(from => Junction.all.filter(to => slow_minutes(from, to, []) is some(0..=15)))
+  for street in Street.all {
+    ends = near[Int(street.from)] + near[Int(street.to)]
+    for crew in Crew.all {
+      round = Street.all.filter(own => own.crew == crew)
+      expect is_neighbor(crew, street) == round.any(own => ends.has(own.from) or ends.has(own.to))
+    }
+  }
+}

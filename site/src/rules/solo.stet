@@ -10,6 +10,7 @@ pub spec data Solo { truck: Truck, stops: List<Stop>, load: Int }
 
 pub spec fn Solo.after(self, conditions: Conditions, from: Int, until: Int) -> Solo {
   decreases until - from
+  claim every street in result.truck.round { @truck.round.has(street) }
 
   if until <= from { return self }
   before = @after(conditions, from, until - 1)

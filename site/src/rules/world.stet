@@ -85,7 +85,11 @@ pub fn World.new() -> World {
 
 pub fn World.truck(self, crew: Crew) -> read Truck { @trucks[Int(crew)] }
 
-pub fn World.bins_left(self, street: Street) -> Int { @bins[Int(street)] }
+pub fn World.bins_left(self, street: Street) -> Int {
+  claim result >= 0 and (result > 0) == any crew: Crew { @truck(crew).round.has(street) }
+
+  @bins[Int(street)]
+}
 
 // The crew that has a street to do, or none once it's collected.
 pub fn World.holder(self, street: Street) -> Crew? {
@@ -172,6 +176,12 @@ pub fn World.can_hand_over(self, street: Street, crew: Crew) -> Bool {
 }
 
 pub fn World.with_handover(self, street: Street, crew: Crew) -> World {
+  claim every other: Street {
+    if @can_hand_over(street, crew) {
+      result.truck(crew).round.has(other) == (other == street or @truck(crew).round.has(other))
+    }
+  }
+
   var trial = copy self
   trial.hear(:handover(street, crew))
   trial
@@ -281,7 +291,12 @@ pub fn World.run_until(edit self, until: Int) -> List<Span> {
 // How one crew's day would end if there were no more news.
 pub data Outlook { left: List<Street>, load: Int, last_at_tip: Int?, spans: List<Span> }
 
-pub fn World.outlook(self, crew: Crew) -> Outlook { (copy self).run_out(crew, clock.day_end) }
+pub fn World.outlook(self, crew: Crew) -> Outlook {
+  spec end = @solo_at(crew, clock.day_end)
+  claim result.left == end.truck.round and result.load == end.load
+
+  (copy self).run_out(crew, clock.day_end)
+}
 
 // The same, if the tip would stay open for as long as the crew needed.
 pub fn World.outlook_without_closing(self, crew: Crew) -> Outlook {
@@ -303,6 +318,9 @@ pub fn World.outlook_given(self, later: [Event], crew: Crew) -> Outlook {
 }
 
 fn World.run_out(take self, crew: Crew, until: Int) -> Outlook {
+  spec end = (old self).solo_at(crew, until)
+  claim result.left == end.truck.round and result.load == end.load
+
   spans = @run_crew(crew, until)
   truck = @truck(crew)
   Outlook { left: truck.round, load: @ledger.load(crew), last_at_tip: truck.last_at_tip, spans }
