@@ -4,6 +4,9 @@ import widgets/tooltips
 import ./desk
 import ./hindsight
 import ./keys
+import ./rules/controls { Controls }
+import ./rules/scene { Scene }
+import ./rules/session { Session }
 import ./rules/shifts { Shift }
 import ./views/board { Board }
 import ./views/feed_list { FeedList }
@@ -13,6 +16,14 @@ import ./views/street_panel { StreetPanel }
 import ./views/transport { Transport }
 import ./views/trial_card { TrialCard }
 import ./views/verdict_card { VerdictCard }
+
+// No handler, task or view can go around Controls, by keeping a session or making a scene of its
+// own.
+claim never uses Session.new except [Controls.new]
+claim never uses Session.go_to except [Controls.go_to, Controls.advance]
+claim never uses Session.hand_over except [desk.hand_over]
+claim never uses Session.set_calls except [desk.set_calls]
+claim never uses Scene.new except [Session.recorded, Session.tried]
 
 view Page() {
   var listener = shortcuts.Listener()

@@ -17,6 +17,10 @@ pub live commands: List<Command<Action>> = [
 ]
 
 pub fn perform(chosen: Action) {
+  // No key makes a call or loses one.
+  claim never uses desk.hand_over
+  claim never uses desk.set_calls
+
   match chosen {
     :play_or_pause => desk.play_or_pause()
     :skip(minutes) => desk.skip(minutes)

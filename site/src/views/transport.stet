@@ -5,6 +5,10 @@ import ../rules/clock { time_text }
 import ./timeline { Timeline }
 
 pub view Transport() {
+  // Moving the clock never makes a call or loses one.
+  claim never uses desk.hand_over
+  claim never uses desk.set_calls
+
   minute = desk.current.minute
 
   <footer class="transport panel">
