@@ -17,8 +17,9 @@ import ./views/transport { Transport }
 import ./views/trial_card { TrialCard }
 import ./views/verdict_card { VerdictCard }
 
-// No handler, task or view can go around Controls, by keeping a session or making a scene of its
-// own.
+// No handler, task or view can go around Controls, by replacing it, or by making a session or a
+// scene of its own.
+claim never uses Controls.new except [desk.state]
 claim never uses Session.new except [Controls.new]
 claim never uses Session.go_to except [Controls.go_to, Controls.advance]
 claim never uses Session.hand_over except [desk.hand_over]

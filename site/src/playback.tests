@@ -1,5 +1,5 @@
-import test_tabs { becomes_true, css, role, wait }
-import ./helpers { board_picture, clock_on, open_at, scrub_to }
+import test_tabs { BrowserTab, becomes_true, css, role, wait }
+import ./helpers { board_picture, clock_on, hand_over, open_at, scrub_to }
 
 with test_tabs
 
@@ -22,6 +22,42 @@ test "a minute looks the same whether it was played, skipped or rewound to" {
   scrub_to(tab, 12, 16)
   tab.click("Back 1 minute")
   expect (tab.screen(), board_picture(tab, "recorded")) == played
+}
+
+fn wall_picture(tab: BrowserTab) -> (Text, List<Text>, List<Text>) {
+  (tab.screen(), board_picture(tab, "recorded"), board_picture(tab, "tried"))
+}
+
+// One call comes before the minute, one is played through, and one is still to come.
+test "with calls too, a minute looks the same whether it was played, skipped or rewound to" {
+  set_time_limit(240s)
+  tab = open_at(12, 45)
+  as_recorded = board_picture(tab, "recorded")
+  for (minute, street, crew) in [
+    (15, "weir_lane", "Birch"), (35, "keep_street", "Cedar"), (55, "well_street", "Damson"),
+  ] {
+    scrub_to(tab, 12, minute)
+    hand_over(tab, street, crew)
+  }
+
+  scrub_to(tab, 12, 30)
+  tab.click("Play")
+  expect becomes_true(10s, () => clock_on(tab) == "12:45")
+  wait(50ms)
+  tab.click("Pause")
+  played = wall_picture(tab)
+  expect clock_on(tab) == "12:45" and tab.count(css(".call")) == 3
+  expect played.1 == as_recorded and played.2 != as_recorded
+
+  scrub_to(tab, 6, 30)
+  scrub_to(tab, 12, 30)
+  tab.click("Forward 15 minutes")
+  expect wall_picture(tab) == played
+
+  scrub_to(tab, 15, 30)
+  scrub_to(tab, 12, 46)
+  tab.click("Back 1 minute")
+  expect wall_picture(tab) == played
 }
 
 test "playing stops at the end of the day, and then starts from the morning" {

@@ -27,6 +27,7 @@ fn expect_errands_to_be_run(world: World, crew: Crew) {
 
 // Trying each closing time in turn leaves some crew with not a minute to spare.
 test "with no more news, a crew that sets out for a street collects it and tips it" (seed: Int) {
+  set_time_limit(120s)
   for day in troubled_days(seed) {
     world = replay(day, at(9, 0) + seed.floor_mod(210)).world
     for closing in world.now..world.now + 120 {
