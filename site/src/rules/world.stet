@@ -305,8 +305,11 @@ pub fn World.outlook_without_closing(self, crew: Crew) -> Outlook {
   ahead.run_out(crew, events.tomorrow)
 }
 
-// The same with hindsight, given the later events in order of time.
+// The same with hindsight, given the later events in order of time. They can't include a handover,
+// since what that does depends on how far another crew has got.
 pub fn World.outlook_given(self, later: [Event], crew: Crew) -> Outlook {
+  require later.all(event => event.news is not :handover(_, _))
+
   var ahead = copy self
   for event in later {
     _ = ahead.run_crew(crew, event.at)

@@ -1,4 +1,4 @@
-import ./clock { at, day_end }
+import ./clock { Minute, at, day_end }
 import ./days { troubled_days }
 import ./replay { every_minute, replay }
 import ./shifts
@@ -47,4 +47,58 @@ test "Cedar doesn't turn back from a street that has one bin left" {
 
   ending = replay(day, day_end).world
   expect ending.bins_left(:chandler_road) == 0 and ending.ledger.load(:cedar) == 0
+}
+
+test "nor does any crew, when it's handed the last few bins of a street on a recorded shift" {
+  set_time_limit(120s)
+  record = shifts.record(each(shifts.Shift.all))
+  for world in every_minute(record) {
+    last_news = max(world.now, record[record.size - 1].at)
+    for street in world.uncollected().filter(it => world.bins_left(it) <= 8) {
+      for crew in Crew.all.filter(it => world.can_hand_over(street, it)) {
+        day = record + [Event { at: world.now, news: :handover(street, crew) }]
+        expect_errands_to_be_run(replay(day, last_news).world, crew)
+      }
+    }
+  }
+}
+
+test "a truck starts each job where it stands, and never enters a blocked lane" (seed: Int) {
+  for day in troubled_days(seed) {
+    for world in every_minute(day) {
+      var ahead = copy world
+      for span in ahead.run_until(world.now + 1) {
+        truck = world.truck(span.crew)
+        if truck.stint.minutes_left() > 0 { continue }
+        blocked = world.conditions.blocked_at(world.now)
+        match span.job {
+          :driving(road, _) =>
+            expect road.from == truck.junction and not blocked.any(lane => road.lane == lane)
+          :lifting(street, from, _) => expect from == truck.junction
+            and [street.from, street.to].has(from)
+            and not blocked.has(:street(street))
+          :tipping => expect truck.junction == :tip and world.now <= world.conditions.closing
+          :parked => expect truck.junction == :depot
+          :waiting | :broken_down => {}
+        }
+      }
+    }
+  }
+}
+
+test "with hindsight, running one crew ends as replaying the whole day does" (
+  seed: Int,
+  minute: Minute,
+) {
+  for troubled in troubled_days(seed) {
+    so_far = troubled.filter(event => event.at <= minute)
+    later = troubled
+      .filter(event => event.at > minute and event.news is not :handover(_, _))
+      .sorted_by(event => event.at)
+    (world, ending) = (replay(so_far, minute).world, replay(so_far + later, day_end).world)
+    for crew in Crew.all {
+      outlook = world.outlook_given(later, crew)
+      expect outlook.left == ending.truck(crew).round and outlook.load == ending.ledger.load(crew)
+    }
+  }
 }
