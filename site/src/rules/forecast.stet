@@ -13,9 +13,7 @@ pub fn Forecast.new(world: World) -> Forecast {
   claim every street: Street { result.status(street) == status_by_the_brief(world, street) }
 
   left = Crew.all.map(crew => world.outlook(crew).left)
-  statuses = Street.all.map(street => status(world, street, left))
-  prove every index, street in Street.all { statuses[index] == status_by_the_brief(world, street) }
-  Forecast { statuses }
+  Forecast { statuses: Street.all.map(street => status(world, street, left)) }
 }
 
 pub fn Forecast.status(self, street: Street) -> Status { @statuses[Int(street)] }

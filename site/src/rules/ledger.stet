@@ -93,18 +93,13 @@ pub proof fn loads_and_balances_are_all(one: Ledger, other: Ledger) {
   require every account: Account { one.balance(account) == other.balance(account) }
   claim identical(one, other)
 
-  prove every i, crew in Crew.all { Int(crew) == i and one.load(crew) == other.load(crew) }
-  prove one.by_truck == other.by_truck
   prove every i, street in Street.all {
     Int(street) == i and one.balance(:kg_from(street)) == other.balance(:kg_from(street))
   }
 
-  prove one.by_street == other.by_street
   prove every ticket: Ticket {
     one.tickets.count_of(ticket) == other.tickets.count_of(ticket)
   } by {
     prove one.balance(:copies_of(ticket)) == other.balance(:copies_of(ticket))
   }
-
-  permutation_sorted(one.tickets, other.tickets, (a, b) => order_of(a) < order_of(b))
 }

@@ -33,8 +33,8 @@ fn play(morning: World, known: [Event], last: Minute) -> Replay {
   }
 
   var world = copy morning, heard = List<Event>(), spans = List<Span>()
-  proof starts_in_step(morning, known, last)
   for minute in day_start..last + 1 {
+    // Left to itself, this town would become the one that has lived through every minute so far.
     invariant world.now <= min(minute, last) and is_in_step(world, minute, morning, known, last)
 
     due = known.filter(event => event.at == minute)

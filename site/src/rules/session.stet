@@ -64,7 +64,6 @@ pub proof fn calls_leave_the_past_alone(session: Session) {
 
   record = shifts.record(session.shift)
   handovers = session.calls.map(call => call.event())
-  filter_join(record, handovers, event => event.at <= session.minute)
   filter_none(handovers, event => event.at <= session.minute)
 
   // So the two days have the same events up to now.

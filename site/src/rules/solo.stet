@@ -173,8 +173,6 @@ pub proof fn a_stride_is_its_minutes(
   if from < until - 1 {
     a_stride_is_its_minutes(solo, ready, conditions, from, until - 1)
     one_more_minute(ready, until - from - 1, until)
-    before = ready.worked(until - from - 1)
-    prove identical(before.ready(conditions, until - 1), some(before))
   }
 }
 

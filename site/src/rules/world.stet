@@ -141,10 +141,7 @@ pub fn World.hear_all(edit self, due: [Event]) -> List<Event> {
   claim if result.is_empty() { identical(self, old self) }
 
   var heard = List<Event>()
-  for index, event in due {
-    invariant @now == old @now and heard.size <= index
-    invariant if heard.is_empty() { identical(self, old self) }
-
+  for event in due {
     if not @is_news(event.news) { continue }
     @hear(event.news)
     heard.push(copy event)
@@ -264,7 +261,6 @@ pub fn World.run_until(edit self, until: Int) -> List<Span> {
 
   var spans = List<Span>()
   for done, crew in Crew.all {
-    invariant @now == old @now and identical(@conditions, old @conditions)
     invariant every each: Crew {
       identical(
         @solo(each),
@@ -276,6 +272,7 @@ pub fn World.run_until(edit self, until: Int) -> List<Span> {
       )
     }
 
+    // The crews that have been run have each added to the ledger what they would have alone.
     invariant every account: Account {
       @ledger.balance(account)
         == (old @ledger).balance(account) + (old self).added(account, done, max(@now, until))

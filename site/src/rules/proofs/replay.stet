@@ -65,12 +65,6 @@ proof fn the_same_are_due(day: [Event], minute: Int, last: Minute) {
   claim due_at(minute, day.filter(event => event.at <= last)) == due_at(minute, day)
 }
 
-proof fn starts_in_step(morning: World, day: [Event], last: Minute) {
-  claim is_in_step(morning, day_start, morning, day, last)
-
-  leads_to_itself(morning)
-}
-
 proof fn skips_a_quiet_minute(
   world: World,
   minute: Minute,
@@ -82,7 +76,6 @@ proof fn skips_a_quiet_minute(
   require due_at(minute, day).size == 0
   claim is_in_step(world, minute + 1, morning, day, last)
 
-  unfold is_in_step(world, minute, morning, day, last)
   prove every worlds: List<World> {
     if is_diary(worlds, morning, day, last) {
       world.leads_to(town_before(minute + 1, worlds, morning))
@@ -90,8 +83,6 @@ proof fn skips_a_quiet_minute(
   } by {
     before = town_before(minute, worlds, morning)
     after = worlds[minute - day_start]
-    prove is_next(before, after, due_at(minute, day), minute)
-    unfold is_next(before, after, due_at(minute, day), minute)
     leads_on(world, before, after)
   }
 }
@@ -111,7 +102,6 @@ proof fn stops_in_step(
   claim is_in_step(ahead, minute + 1, morning, day, last)
   claim if identical(ahead, untold) { is_in_step(world, minute + 1, morning, day, last) }
 
-  unfold is_in_step(world, minute, morning, day, last)
   leads_to_itself(ahead)
   prove every worlds: List<World> {
     if is_diary(worlds, morning, day, last) {
@@ -119,9 +109,6 @@ proof fn stops_in_step(
     }
   } by {
     before = town_before(minute, worlds, morning)
-    after = worlds[minute - day_start]
-    prove is_next(before, after, due_at(minute, day), minute)
-    unfold is_next(before, after, due_at(minute, day), minute)
     prove every lived: World {
       if lived.now == minute and before.leads_to(lived) { identical(lived, untold) }
     } by {
@@ -138,10 +125,7 @@ proof fn ends_in_step(world: World, end: World, morning: World, day: [Event], la
   claim every worlds: List<World> {
     if is_diary(worlds, morning, day, last) { identical(end, worlds[last - day_start]) }
   } by {
-    unfold is_in_step(world, last + 1, morning, day, last)
     lived = worlds[last - day_start]
-    prove is_next(town_before(last, worlds, morning), lived, due_at(last, day), last)
-    unfold is_next(town_before(last, worlds, morning), lived, due_at(last, day), last)
     leads_to_just_one(world, end, lived)
   }
 }

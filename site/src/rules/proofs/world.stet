@@ -41,9 +41,6 @@ pub proof fn leads_on(start: World, paused: World, end: World) {
   require start.leads_to(paused) and paused.leads_to(end)
   claim start.leads_to(end)
 
-  unfold start.leads_to(paused)
-  unfold paused.leads_to(end)
-  unfold start.leads_to(end)
   prove every crew: Crew { identical(end.solo(crew), start.solo_at(crew, end.now)) } by {
     solo.a_pause_changes_nothing(start.solo(crew), start.conditions, start.now, paused.now, end.now)
   }
@@ -89,13 +86,6 @@ pub proof fn leads_to_just_one(start: World, one: World, other: World) {
   require start.leads_to(one) and start.leads_to(other) and one.now == other.now
   claim identical(one, other)
 
-  unfold start.leads_to(one)
-  unfold start.leads_to(other)
-  prove every crew: Crew { identical(one.solo(crew), other.solo(crew)) }
-  prove every i, crew in Crew.all {
-    Int(crew) == i and identical(one.solo(crew).truck, other.solo(crew).truck)
-  }
-
   prove identical(one.trucks, other.trucks)
   prove every street: Street { one.bins[Int(street)] == other.bins[Int(street)] } by {
     prove every crew: Crew {
@@ -106,16 +96,6 @@ pub proof fn leads_to_just_one(start: World, one: World, other: World) {
       solo_has_the_bins(one, crew)
       solo_has_the_bins(other, crew)
     }
-  }
-
-  prove every i, street in Street.all {
-    Int(street) == i and one.bins[Int(street)] == other.bins[Int(street)]
-  }
-
-  prove one.bins == other.bins
-  prove every crew: Crew {
-    one.ledger.load(crew) == one.solo(crew).load
-      and other.ledger.load(crew) == other.solo(crew).load
   }
 
   ledger.loads_and_balances_are_all(one.ledger, other.ledger)
