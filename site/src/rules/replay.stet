@@ -37,8 +37,7 @@ fn play(morning: World, known: [Event], last: Minute) -> Replay {
     // Left to itself, this town would become the one that has lived through every minute so far.
     invariant world.now <= min(minute, last) and is_in_step(world, minute, morning, known, last)
 
-    due = known.filter(event => event.at == minute)
-    if due.is_empty() {
+    if not known.any(event => event.at == minute) {
       proof skips_a_quiet_minute(world, minute, morning, known, last)
       continue
     }
@@ -46,7 +45,7 @@ fn play(morning: World, known: [Event], last: Minute) -> Replay {
     var ahead = copy world
     meanwhile = ahead.run_until(minute)
     spec untold = ahead
-    news = ahead.hear_all(due)
+    news = ahead.hear_all(known.filter(event => event.at == minute))
     proof stops_in_step(world, untold, ahead, minute, morning, known, last)
 
     // A handover that came to nothing leaves no trace, not even a break in the spans.
