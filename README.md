@@ -20,7 +20,7 @@ The boards and the feed know only what had been heard by the minute on the clock
 
 ## The model
 
-A truck holds 10,000 kg, lifts 4 bins a minute, and takes the quickest open route. It starts a street only if all of it will fit aboard and reach the tip's gate by closing. A crew that has gone home can be sent out again. A street's neighbors are the crews whose planned rounds come within 15 minutes of it. One has the room and time if it would collect and tip the street, with an extra trip if need be, and miss no other street because of it.
+A truck holds 10,000 kg, lifts 4 bins a minute, and takes the quickest open route. It starts a street only if all of it will fit aboard and reach the tip's gate by closing, on the lanes that are open now. Once it has set out for a street it keeps to that one, unless news puts it out of reach or the crew is handed another. A crew that's cut off from the tip waits until it closes, and then goes home. A crew that has gone home can be sent out again. A street's neighbors are the crews whose planned rounds come within 15 minutes of it. One has the room and time if it would collect and tip the street, with an extra trip if need be, and miss none of its other streets because of it.
 
 Each street is judged by itself, so several can be amber when there's no longer time for them all. "The day was lost" is the last minute at which handing over the missed streets, all at once, would have saved every one. The search doesn't try calls at different minutes, or moving streets that weren't missed, so you may be able to beat it.
 
@@ -28,25 +28,31 @@ Each street is judged by itself, so several can be amber when there's no longer 
 
 These are **proved**, for any events and any calls. They say nothing about a calculation that panics, and that none does is only tested.
 
-| Rule | What's proved | In site/src/rules |
-|-|-|-|
-| Weight collected equals weight aboard plus weight tipped | The three are counted separately, and always balance. Making a handover moves no weight. | ledger.stet, world.stet |
-| Forecasts use only events up to then | Two days that have the same events up to a minute have the same trucks, street colors and projections at that minute. | scene.stet |
-| A moment looks the same however it was reached | Both versions' scenes are the same, whichever minutes the clock visited first. | session.stet |
-| A handover never alters the recorded day | The recorded scene is the same whatever calls are being tried, and your version matches it until your first call. | session.stet |
-| Amber, then red | A street that's set to be missed is amber if some other crew that neighbors it passes the check for room and time, and red if none does. | forecast.stet |
+| Rule | What's proved | Where the proof stops | In site/src/rules |
+|-|-|-|-|
+| Weight collected equals weight aboard plus weight tipped | The three are counted separately, and always balance. No news or handover moves any weight. | At the three numbers. | ledger.stet, world.stet |
+| No truck is overloaded | Every lift fits aboard, so the check on each one never fails. | | ledger.stet, world.stet |
+| No street is lost or shared | Each uncollected street is on exactly one round, and a collected one is on none. A handover moves just its own street. | The order of a round isn't covered. | world.stet |
+| Forecasts use only events up to then | Two days that have the same events up to a minute have the same trucks, street colors and projections at that minute. | At the scene that a board is given. | scene.stet |
+| Skipping is the same as living through | The town that the boards skip to is the one that the hindsight search reaches a minute at a time. Both match a model in which each crew works alone. | At the town: its trucks, bins, weights and tickets. The feed and the strips' history aren't compared. | replay.stet, solo.stet |
+| A moment looks the same however it was reached | Both versions' scenes depend only on the shift, the minute and your calls. The clock's controls and the keys never alter your calls, and a paused replay is exactly on its minute. | At the page's state. app.stet stops any handler from going around it, but no claim says which scene a view draws. | controls.stet, session.stet |
+| A handover never alters the recorded day | The recorded scene is the shift's record at that minute, whatever calls are being tried. Your version matches it until your first call. | The same. | controls.stet, session.stet |
+| A handover leaves each truck where it stands | Each has the same point and heading on the map, just before and just after. | At one handover. Where the truck goes next isn't covered. | world.stet, ../display/places.stet |
+| Amber, then red | With no more news, just the amber and red streets are missed. One is amber exactly when some neighbor, if handed it, would collect it, tip it and lose none of its own. A crew answers that it has room and time in just those cases. | The model shares the crews' choices, the order of a round and the list of neighbors with the code. | forecast.stet |
+| A strip doesn't hide a miss | Its count of streets short is right, and a crew that's short never has a finish by closing time. | The minute of the finish isn't covered. | forecast.stet |
 
-That a truck is never overloaded is **checked on every lift**.
+That no event which the hindsight search looks ahead to is a handover is **checked on every call**. No recorded shift has one.
 
-These are **only tested**:
+These are **only tested**, mostly on generated days that are full of trouble:
 
-- That the forecast and the check for room and time are right. On generated days, they're compared with making the handover and replaying the whole day.
-- The routes, against a slow model, and the crews' choices.
+- The crews' choices. With no more news, a crew that sets out for a street collects it and tips its load. It starts each job where it stands, enters no blocked lane, and is never idle when thinking again would find it something to do.
+- The routes and the neighbors, against a slow model.
+- The projected finishes, and that saving an amber street costs the other crews nothing, by replaying the whole day.
 - The last calls and the minute at which each day was lost, by trying every later minute of the four shifts.
-- All that the page draws and its controls do, including that a pause puts a gliding truck back on its minute. Page tests read back the figures, the lists and the drawings.
+- All that the page draws, and that each control asks for the right change. Page tests read back the figures, the lists and the drawings. One plays, skips and rewinds past three calls, and one checks both boards after each of many random steps.
 
 ## The code
 
-In site/src, rules/ has the town, the simulation and the search, with no vars or views. display/ turns their answers into words and shapes, and views/ draws those. desk.stet and hindsight.stet have the page's state.
+In site/src, rules/ has the town, the simulation and the search, with no vars or views, and rules/proofs/ has the longer lemmas. display/ turns their answers into words and shapes, and views/ draws those. desk.stet and hindsight.stet have the page's state.
 
 The page uses Stet's look, icons, tabs, dialog, tooltips, shortcuts, combobox, extra/data_table and extra/zoomable. It leaves out extra/panes, since the two versions are easiest to compare at the same size. It has no toasts, since what a call achieves stays on the screen, and no menus, since every choice fits in view.
