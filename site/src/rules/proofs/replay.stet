@@ -17,7 +17,11 @@ spec fn town_before(minute: Int, worlds: [World], morning: World) -> World {
   worlds.get(minute - day_start - 1) else morning
 }
 
-spec fn due_at(minute: Int, day: [Event]) -> [Event] { day.filter(event => event.at == minute) }
+spec fn due_at(minute: Int, day: [Event]) -> [Event] {
+  claim result.size <= day.size
+
+  day.filter(event => event.at == minute)
+}
 
 // Time passes until this minute, and then its events are heard.
 spec fn is_next(before: World, after: World, due: [Event], minute: Int) -> Bool {
@@ -42,6 +46,7 @@ spec fn is_in_step(world: World, minute: Int, morning: World, day: [Event], last
 }
 
 proof fn a_minute_passes(before: World, untold: World, after: World, day: [Event], minute: Int) {
+  require day.size <= Size.max_items()
   require untold.now == minute and after.now == minute and before.leads_to(untold)
   require is_told(untold, due_at(minute, day), after)
   claim is_next(before, after, due_at(minute, day), minute)
@@ -72,6 +77,7 @@ proof fn skips_a_quiet_minute(
   day: [Event],
   last: Minute,
 ) {
+  require day.size <= Size.max_items()
   require minute <= last and is_in_step(world, minute, morning, day, last)
   require due_at(minute, day).size == 0
   claim is_in_step(world, minute + 1, morning, day, last)
@@ -96,6 +102,7 @@ proof fn stops_in_step(
   day: [Event],
   last: Minute,
 ) {
+  require day.size <= Size.max_items()
   require minute <= last and is_in_step(world, minute, morning, day, last)
   require world.leads_to(untold) and untold.now == minute
   require identical(told(untold, due_at(minute, day)), some(ahead))
@@ -119,6 +126,7 @@ proof fn stops_in_step(
 }
 
 proof fn ends_in_step(world: World, end: World, morning: World, day: [Event], last: Minute) {
+  require day.size <= Size.max_items()
   require is_in_step(world, last + 1, morning, day, last)
     and world.leads_to(end)
     and end.now == last
