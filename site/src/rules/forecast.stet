@@ -94,6 +94,15 @@ pub fn projection(world: World, crew: Crew) -> Projection {
     result.finish == :not_today or (result.finish is :at(time) and time > world.conditions.closing)
   }
 
+  // A late finish is the minute at which the last load would reach the gate, if the crew were told
+  // now that the tip would stay open. It's shown whenever there is one.
+  spec overtime = world.solo(crew).after_overtime(world.conditions, world.now)
+  claim every time: Int {
+    if time > world.conditions.closing and not world.solo_at(crew, clock.day_end).is_done() {
+      (result.finish == :at(time)) == (overtime.is_done() and overtime.truck.last_at_tip == time)
+    }
+  }
+
   likely = world.outlook(crew)
   streets_short = likely.left.size
   whole = if is_complete(likely) { likely } else { world.outlook_without_closing(crew) }

@@ -1,8 +1,9 @@
 import ./clock { Minute, at, day_end }
 import ./days { troubled_days }
 import ./events { Event }
-import ./replay { replay }
+import ./replay { every_minute, replay }
 import ./shifts
+import ./town { Junction }
 
 const alder_is_out: List<Event> = [
   Event { at: at(6, 30), news: :breakdown(:alder, events.tomorrow) },
@@ -142,4 +143,83 @@ test "a crew that's a street short isn't shown finishing with time to spare" {
   expect replay(day, day_end).world.truck(:alder).round == [:well_street]
   expect projection(replay(day, at(11, 0)).world, :alder)
     is Projection { finish: :not_today, streets_short: 1, .. }
+}
+
+// This goes by the map alone, and not by how a crew chooses its jobs.
+fn could_work(junction: Junction, round: [Street], load: Int, blocked: [town.Lane]) -> Bool {
+  if routes.route(junction, :tip, blocked) is none { return false }
+  if round.is_empty() { return load > 0 }
+  round.any(street => {
+    not blocked.has(:street(street)) and routes.route(junction, street.from, blocked) is not none
+  })
+}
+
+// Follows the dotted line of a crew that won't finish in time, and asks why at each standstill.
+fn expect_no_time_wasted(world: World, crew: Crew) {
+  Projection { finish, spans, .. } = projection(world, crew)
+  (conditions, truck) = (world.conditions, world.truck(crew))
+  if finish.is_by(conditions.closing) { return }
+
+  // If a lane's reopening would bring it in on time after all, its line is the day as it will go.
+  is_lane_due = conditions.reopenings(world.now).any(time => time <= conditions.closing)
+  if finish == :not_today and is_lane_due { return }
+
+  var now = world.now, junction = truck.junction, round = copy truck.round
+  var load = world.ledger.load(crew), at_gate = truck.last_at_tip
+  var is_under_way = truck.stint.job == :tipping and truck.stint.minutes_left() > 0
+  for span in spans {
+    expect span.from == now
+    match span.job {
+      :driving(road, _) => junction = road.to
+      :lifting(street, from, _) => {
+        junction = street.other_end(from)
+        round.retain(other => other != street)
+      }
+      :tipping => if is_under_way { is_under_way = false } else { at_gate = span.from }
+      :broken_down => expect span.until <= conditions.repaired_at[Int(crew)]
+
+      // Lanes only open in a forecast, so a crew that's stuck in its last minute was stuck in all.
+      :waiting | :parked =>
+        expect not could_work(junction, round, load, conditions.blocked_at(span.until - 1))
+    }
+
+    (now, load) = (span.until, span.load_after)
+  }
+
+  expect now == events.tomorrow
+  if round.is_empty() and load == 0 {
+    expect finish is :at(time) and time == at_gate
+  } else {
+    expect finish == :not_today
+  }
+}
+
+test "a late finish counts no idle time but for a repair or a lane, on any recorded shift" {
+  for world in every_minute(shifts.record(each(shifts.Shift.all))) {
+    for crew in Crew.all { expect_no_time_wasted(world, crew) }
+  }
+}
+
+test "nor does one on a troubled day" (seed: Int) {
+  set_time_limit(120s)
+  for day in troubled_days(seed) {
+    for minute in clock.day_start + seed.floor_mod(20)..=day_end by 20 {
+      world = replay(day, minute).world
+      for crew in Crew.all { expect_no_time_wasted(world, crew) }
+    }
+  }
+}
+
+// Birch is at the depot. It needs 65 minutes for Falcon Way, and the only way in to the tip is Tip
+// Road.
+test "a late finish still waits for a repair, or for a lane that the crew needs" {
+  (news, finish) = each(
+    (events.News.breakdown(:birch, at(14, 0)), at(15, 5)),
+    (events.News.blockage(:street(:falcon_way), at(15, 0)), at(16, 5)),
+    (events.News.blockage(:link(:tip_road), at(14, 10)), at(15, 15)),
+    (events.News.blockage(:street(:kiln_lane), at(14, 10)), at(14, 35)),
+  )
+  call = Event { at: at(13, 26), news: :handover(:falcon_way, :birch) }
+  day = shifts.record(:hose) + [call, Event { at: at(13, 26), news }]
+  expect projection(replay(day, at(13, 30)).world, :birch).finish == :at(finish)
 }

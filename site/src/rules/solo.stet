@@ -18,6 +18,20 @@ pub spec fn Solo.after(self, conditions: Conditions, from: Int, until: Int) -> S
   ready.worked(1)
 }
 
+// The crew at midnight, if it were told now that the tip would stay open. It finishes any drive,
+// street or unloading that it's in, and no time that it had meant to spend standing about.
+pub spec fn Solo.after_overtime(self, conditions: Conditions, now: Int) -> Solo {
+  stint = match @truck.stint.job {
+    :driving(_, _) | :lifting(_, _, _) | :tipping | :broken_down => @truck.stint
+    :waiting | :parked => Stint { job: @truck.stint.job, minutes: 0 }
+  }
+
+  told = Solo { ..self, truck: Truck { ..@truck, stint } }
+  told.after(Conditions { ..conditions, closing: events.tomorrow }, now, events.tomorrow)
+}
+
+pub spec fn Solo.is_done(self) -> Bool { @truck.round.is_empty() and @load == 0 }
+
 // What the crew adds to one of the ledger's accounts meanwhile.
 pub spec fn Solo.adds(
   self,

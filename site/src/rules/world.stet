@@ -297,6 +297,10 @@ pub fn World.outlook(self, crew: Crew) -> Outlook {
 
 // The same, if the tip would stay open for as long as the crew needed.
 pub fn World.outlook_without_closing(self, crew: Crew) -> Outlook {
+  spec end = @solo(crew).after_overtime(@conditions, @now)
+  claim result.left == end.truck.round and result.load == end.load
+  claim result.last_at_tip == end.truck.last_at_tip
+
   var ahead = copy self
   ahead.conditions.closing = events.tomorrow
   ahead.run_out(crew, events.tomorrow)
@@ -320,6 +324,7 @@ pub fn World.outlook_given(self, later: [Event], crew: Crew) -> Outlook {
 fn World.run_out(take self, crew: Crew, until: Int) -> Outlook {
   spec end = (old self).solo_at(crew, until)
   claim result.left == end.truck.round and result.load == end.load
+  claim result.last_at_tip == end.truck.last_at_tip
 
   spans = @run_crew(crew, until)
   truck = @truck(crew)
