@@ -295,7 +295,7 @@ pub fn World.outlook(self, crew: Crew) -> Outlook {
   (copy self).run_out(crew, clock.day_end)
 }
 
-// The same, if the tip would stay open for as long as the crew needed.
+// The same, if the crew were told now that the tip would stay open for as long as it needed.
 pub fn World.outlook_without_closing(self, crew: Crew) -> Outlook {
   spec end = @solo(crew).after_overtime(@conditions, @now)
   claim result.left == end.truck.round and result.load == end.load
@@ -303,6 +303,9 @@ pub fn World.outlook_without_closing(self, crew: Crew) -> Outlook {
 
   var ahead = copy self
   ahead.conditions.closing = events.tomorrow
+
+  // As with any news, an idle crew thinks again. It chose to stand idle by the real closing time.
+  ahead.trucks[Int(crew)].rouse()
   ahead.run_out(crew, events.tomorrow)
 }
 
