@@ -1,5 +1,6 @@
 import test_tabs { BrowserTab, becomes_true, css, open_tab, role, wait }
 import ./helpers { clock_on, hand_over, open_at, scrub_to }
+import ./rules/town { Street }
 
 with test_tabs
 
@@ -101,4 +102,16 @@ test "a late finish looks the same whether it was played, skipped or rewound to"
   scrub_to(tab, 14, 35)
   tab.click("Back 15 minutes")
   expect (words(tab, alder), mark(tab, alder), dotted_line(tab, alder)) == played
+}
+
+test "a late finish goes on past midnight" {
+  set_time_limit(240s)
+  cedar = "#tried .strip.crew-cedar"
+  tab = open_shift("Wednesday After the holiday")
+  scrub_to(tab, 6, 30)
+  for street in Street.all[..11] { hand_over(tab, street.name, "Cedar") }
+
+  scrub_to(tab, 12, 0)
+  expect words(tab, cedar) == ["Finish 00:35", "10h 05m late, 11 streets short"]
+  expect mark(tab, cedar) == "left: 100%;"
 }

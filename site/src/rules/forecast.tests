@@ -223,3 +223,21 @@ test "a late finish still waits for a repair, or for a lane that the crew needs"
   day = shifts.record(:hose) + [call, Event { at: at(13, 26), news }]
   expect projection(replay(day, at(13, 30)).world, :birch).finish == :at(finish)
 }
+
+// On a quiet day, Alder's last load reaches the tip 6h 09m after it sets out.
+test "midnight makes no difference to a late finish" {
+  finish = each(at(23, 50), at(23, 51), at(24, 0), at(24, 1), at(30, 8))
+  day = [Event { at: at(6, 30), news: :breakdown(:alder, finish - at(6, 9)) }]
+  expect projection(replay(day, at(7, 0)).world, :alder).finish == :at(finish)
+}
+
+test "a lane that's shut for the day doesn't reopen at midnight" {
+  lane = each(town.Lane.street(:well_street), town.Lane.link(:tip_road))
+  day = [Event { at: at(6, 30), news: :blockage(lane, events.tomorrow) }]
+  expect projection(replay(day, at(7, 0)).world, :alder).finish == :not_today
+}
+
+test "a crew that would finish after midnight answers that it couldn't today" {
+  day = [Event { at: at(6, 30), news: :breakdown(:alder, at(18, 0)) }]
+  expect answer(replay(day, at(7, 0)).world, :tanner_row, :alder) == :cannot_finish
+}
