@@ -42,7 +42,7 @@ pub fn prospect(projection: Projection, now: Int, closing: Int) -> Prospect {
     }
     _ if now > closing => Prospect { headline: "Didn't finish", detail: cost }
     :at(time) => Prospect {
-      headline: "Finish {time_text(time)}",
+      headline: "Finish {time_text(time % events.tomorrow)}",
       detail: "{span_text(time - closing)} late, {cost}",
     }
     :not_today => Prospect { headline: "Won't finish", detail: cost }

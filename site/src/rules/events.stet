@@ -8,6 +8,9 @@ pub const unloading_minutes = 10
 // An estimate that means "not today".
 pub const tomorrow = 24 * 60
 
+// How far a late finish is looked for. It's far longer than one crew would need for the whole town.
+pub const overtime_end = 30 * 24 * 60
+
 // Bins this heavy still leave room for any one street in an empty truck.
 pub type BinKg = Int where 1 <= it <= 40
 pub type QueueMinutes = Int where 0 <= it <= 45
@@ -44,6 +47,21 @@ pub data Conditions {
 pub fn Conditions.block(edit self, lane: Lane, until: Int) {
   @blockages.retain(blockage => blockage.lane != lane)
   @blockages.push(Blockage { lane, until })
+}
+
+// The same conditions, with a tip that stays open.
+pub fn Conditions.in_overtime(self) -> Conditions {
+  Conditions {
+    ..self,
+    closing: overtime_end,
+    blockages: @blockages.map(it => Blockage { ..it, until: overtime_estimate(it.until) }),
+    repaired_at: @repaired_at.map(overtime_estimate),
+  }
+}
+
+// A truck or a lane that's out for the day doesn't come back at midnight.
+fn overtime_estimate(until: Int) -> Int {
+  if until == tomorrow { overtime_end } else { until }
 }
 
 pub fn Conditions.blocked_at(self, minute: Int) -> List<Lane> {

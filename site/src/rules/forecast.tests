@@ -169,6 +169,10 @@ fn expect_no_time_wasted(world: World, crew: Crew) {
   var is_under_way = truck.stint.job == :tipping and truck.stint.minutes_left() > 0
   for span in spans {
     expect span.from == now
+
+    // Troubles only clear in a forecast, so a crew that's stuck in a span's last minute was stuck
+    // in all of it. One that hasn't cleared before midnight never does.
+    last = min(span.until, events.tomorrow) - 1
     match span.job {
       :driving(road, _) => junction = road.to
       :lifting(street, from, _) => {
@@ -176,17 +180,15 @@ fn expect_no_time_wasted(world: World, crew: Crew) {
         round.retain(other => other != street)
       }
       :tipping => if is_under_way { is_under_way = false } else { at_gate = span.from }
-      :broken_down => expect span.until <= conditions.repaired_at[Int(crew)]
-
-      // Lanes only open in a forecast, so a crew that's stuck in its last minute was stuck in all.
+      :broken_down => expect last < conditions.repaired_at[Int(crew)]
       :waiting | :parked =>
-        expect not could_work(junction, round, load, conditions.blocked_at(span.until - 1))
+        expect not could_work(junction, round, load, conditions.blocked_at(last))
     }
 
     (now, load) = (span.until, span.load_after)
   }
 
-  expect now == events.tomorrow
+  expect now == events.overtime_end
   if round.is_empty() and load == 0 {
     expect finish is :at(time) and time == at_gate
   } else {

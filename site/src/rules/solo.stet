@@ -18,7 +18,7 @@ pub spec fn Solo.after(self, conditions: Conditions, from: Int, until: Int) -> S
   ready.worked(1)
 }
 
-// The crew at midnight, if it were told now that the tip would stay open. It finishes any drive,
+// How the crew ends up, if it were told now that the tip would stay open. It finishes any drive,
 // street or unloading that it's in, and no time that it had meant to spend standing about.
 pub spec fn Solo.after_overtime(self, conditions: Conditions, now: Int) -> Solo {
   stint = match @truck.stint.job {
@@ -27,7 +27,7 @@ pub spec fn Solo.after_overtime(self, conditions: Conditions, now: Int) -> Solo 
   }
 
   told = Solo { ..self, truck: Truck { ..@truck, stint } }
-  told.after(Conditions { ..conditions, closing: events.tomorrow }, now, events.tomorrow)
+  told.after(conditions.in_overtime(), now, events.overtime_end)
 }
 
 pub spec fn Solo.is_done(self) -> Bool { @truck.round.is_empty() and @load == 0 }

@@ -302,11 +302,11 @@ pub fn World.outlook_without_closing(self, crew: Crew) -> Outlook {
   claim result.last_at_tip == end.truck.last_at_tip
 
   var ahead = copy self
-  ahead.conditions.closing = events.tomorrow
+  ahead.conditions = @conditions.in_overtime()
 
   // As with any news, an idle crew thinks again. It chose to stand idle by the real closing time.
   ahead.trucks[Int(crew)].rouse()
-  ahead.run_out(crew, events.tomorrow)
+  ahead.run_out(crew, events.overtime_end)
 }
 
 // The same with hindsight, given the later events in order of time. They can't include a handover,
