@@ -243,3 +243,13 @@ test "a crew that would finish after midnight answers that it couldn't today" {
   day = [Event { at: at(6, 30), news: :breakdown(:alder, at(18, 0)) }]
   expect answer(replay(day, at(7, 0)).world, :tanner_row, :alder) == :cannot_finish
 }
+
+// Alder lifts its last bin at 12:14, reckons on the way round High Road East, and turns for home.
+test "nor is a crew that takes its last load home" {
+  day = [
+    Event { at: at(12, 10), news: :blockage(:link(:high_road_east), at(12, 20)) },
+    Event { at: at(12, 10), news: :tip_closing(at(12, 40)) },
+  ]
+  expect replay(day, day_end).world.ledger.load(:alder) > 0
+  expect projection(replay(day, at(12, 10)).world, :alder).finish == :not_today
+}
