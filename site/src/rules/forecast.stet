@@ -95,11 +95,22 @@ pub fn projection(world: World, crew: Crew) -> Projection {
     result.finish == :not_today or (result.finish is :at(time) and time > world.conditions.closing)
   }
 
+  // A crew that will get everything tipped is shown finishing when it will. No crew is shown a
+  // finish in time that isn't really its last arrival at the tip.
+  spec ending = world.solo_at(crew, clock.day_end)
+  claim if ending.is_done() and ending.truck.last_at_tip is some(time) {
+    result.finish == :at(time)
+  }
+
+  claim if result.finish is :at(time) and time <= world.conditions.closing {
+    ending.truck.last_at_tip == time
+  }
+
   // A late finish is the minute at which the last load would reach the gate, if the crew were told
   // now that the tip would stay open. It's shown whenever there is one.
   spec overtime = world.solo(crew).after_overtime(world.conditions, world.now)
   claim every time: Int {
-    if time > world.conditions.closing and not world.solo_at(crew, clock.day_end).is_done() {
+    if time > world.conditions.closing and not ending.is_done() {
       (result.finish == :at(time)) == (overtime.is_done() and overtime.truck.last_at_tip == time)
     }
   }

@@ -291,6 +291,7 @@ pub data Outlook { left: List<Street>, load: Int, last_at_tip: Int?, spans: List
 pub fn World.outlook(self, crew: Crew) -> Outlook {
   spec end = @solo_at(crew, clock.day_end)
   claim result.left == end.truck.round and result.load == end.load
+  claim result.last_at_tip == end.truck.last_at_tip
 
   (copy self).run_out(crew, clock.day_end)
 }
