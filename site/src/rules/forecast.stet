@@ -120,8 +120,9 @@ pub fn projection(world: World, crew: Crew) -> Projection {
   whole = if is_complete(likely) { likely } else { world.outlook_without_closing(crew) }
   finish = finish_of(whole)
 
-  // A crew won't start a street that it could only tip in time if a lane reopened meanwhile.
-  if streets_short > 0 and finish.is_by(world.conditions.closing) {
+  // A crew gives up a street or a load that it could only tip in time if a lane reopened meanwhile.
+  falls_short = streets_short > 0 or whole.last_at_tip != likely.last_at_tip
+  if falls_short and finish.is_by(world.conditions.closing) {
     return Projection { finish: :not_today, spans: world.outlook(crew).spans, streets_short }
   }
 
