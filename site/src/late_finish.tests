@@ -72,6 +72,7 @@ test "a truck that's out for the day has no late finish" {
   tab = open_at(13, 27)
   expect words(tab, ".strip.crew-alder") == ["Won't finish", "11 streets short"]
   expect mark(tab, ".strip.crew-alder") is none
+  expect dotted_line(tab, ".strip.crew-alder") == "807,65 1440,65"
 }
 
 // Alder is empty, and one trip would do for both Dyers Lane and its own last street.

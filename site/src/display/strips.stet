@@ -62,7 +62,10 @@ fn end_points(span: Span) -> Text {
   if span.job == :tipping { "{point(span.until, span.load_before)} {end}" } else { end }
 }
 
-fn point(minute: Int, load: Int) -> Text { "{minute},{100 - load * 100 / ledger.capacity_kg}" }
+// Midnight is already off the strip, and stopping there spares the browser weeks of unseen dots.
+fn point(minute: Int, load: Int) -> Text {
+  "{min(minute, events.tomorrow)},{100 - load * 100 / ledger.capacity_kg}"
+}
 
 pub type BandKind = trip | stop
 pub data Band { kind: BandKind, from: Int, until: Int }
