@@ -22,6 +22,12 @@ The boards and the feed know only what had been heard by the minute on the clock
 
 A truck holds 10,000 kg, lifts 4 bins a minute, and takes the quickest open route. It starts a street only if all of it will fit aboard and reach the tip's gate by closing, on the lanes that are open now. Once it has set out for a street it keeps to that one, unless news puts it out of reach or the crew is handed another. A crew that's cut off from the tip waits until it closes, and then goes home. A crew that has gone home can be sent out again. A street's neighbors are the crews whose planned rounds come within 15 minutes of it. One has the room and time if it would collect and tip the street, with an extra trip if need be, and miss none of its other streets because of it.
 
+A **late finish** is the minute at which a crew's last load would reach the tip's gate, if it were told at the minute on the clock that the tip would stay open for it. It finishes any street or unloading that it's in, or its drive to the next junction, and goes on by the rules above. It still has to wait for a repair, or for a lane that it needs to reach its streets or the tip, but it stands idle for no other reason. So the finish slips a minute for each minute that the crew really stays at the depot, and it can run past midnight. The strip's words, its finish mark and its dotted line all follow this. After closing the words are "Didn't finish", and the mark and the line go on. A strip ends at 17:00, and a later mark is drawn at its edge.
+
+A strip says "Won't finish" if the truck, or a lane that it needs, is out for the day. It also does if the crew will give up on a street or a load that a reopened lane would have got to the tip in time.
+
+The model counts a street's bins, and doesn't know which are full. So if a second crew starts a half-done street from the other end, its full bins are redrawn from that end.
+
 Each street is judged by itself, so several can be amber when there's no longer time for them all. "The day was lost" is the last minute at which handing over the missed streets, all at once, would have saved every one. The search doesn't try calls at different minutes, or moving streets that weren't missed, so you may be able to beat it.
 
 ## Its rules
@@ -39,7 +45,8 @@ These are **proved**, for any events and any calls. They say nothing about a cal
 | A handover never alters the recorded day | The recorded scene is the shift's record at that minute, whatever calls are being tried. Your version matches it until your first call. | The same. | controls.stet, session.stet |
 | A handover leaves each truck where it stands | Each has the same point and heading on the map, just before and just after. | At one handover. Where the truck goes next isn't covered. | world.stet, ../display/places.stet |
 | Amber, then red | With no more news, just the amber and red streets are missed. One is amber exactly when some neighbor, if handed it, would collect it, tip it and lose none of its own. A crew answers that it has room and time in just those cases. | The model shares the crews' choices, the order of a round and the list of neighbors with the code. | forecast.stet |
-| A strip doesn't hide a miss | Its count of streets short is right, and a crew that's short never has a finish by closing time. | The minute of the finish isn't covered. | forecast.stet |
+| A strip doesn't hide a miss | Its count of streets short is right, and a crew that's short never has a finish by closing time. With no more news, a finish in time is the minute at which the crew last starts to unload. | That it then has nothing left to tip is only tested. | forecast.stet |
+| A late finish is as defined above | A crew that won't get everything tipped has a late finish just when the model has one, and at the same minute. In the model the tip stays open, and an idle crew chooses its next job at once. | The model shares the crews' choices and `Conditions.in_overtime` with the code. So that it's never needlessly idle after that is only tested, as is the dotted line. | forecast.stet, solo.stet |
 
 That no event which the hindsight search looks ahead to is a handover is **checked on every call**. No recorded shift has one.
 
@@ -47,7 +54,8 @@ These are **only tested**, mostly on generated days that are full of trouble:
 
 - The crews' choices. With no more news, a crew that sets out for a street collects it and tips its load. It starts each job where it stands, enters no blocked lane, and is never idle when thinking again would find it something to do.
 - The routes and the neighbors, against a slow model.
-- The projected finishes, and that saving an amber street costs the other crews nothing, by replaying the whole day.
+- A late finish counts no time in which the crew stands idle when it could be working. A test follows each dotted line, and finds the repair or the blocked lane behind every standstill.
+- The finishes that are in time, and that saving an amber street costs the other crews nothing, by replaying the whole day.
 - The last calls and the minute at which each day was lost, by trying every later minute of the four shifts.
 - All that the page draws, and that each control asks for the right change. Page tests read back the figures, the lists and the drawings. One plays, skips and rewinds past three calls, and one checks both boards after each of many random steps.
 
