@@ -26,6 +26,15 @@ test "a street is amber up to the last minute at which a neighbor could take it"
   expect answer(in_time, :moat_lane, :damson) == :too_far
 }
 
+// Cedar has time for both streets if it does Herons Reach first, and not the other way round.
+test "a street isn't red a minute before a neighbor says that it can take it" {
+  day = shifts.record(:hose) + [Event { at: at(12, 56), news: :handover(:herons_reach, :cedar) }]
+  expect status_at(day, at(13, 7), :keep_street) == :amber
+  expect answer(replay(day, at(13, 7)).world, :keep_street, :cedar) is :can_take(_)
+  expect answer(replay(day, at(13, 6)).world, :keep_street, :cedar) is :can_take(_)
+  expect status_at(day, at(13, 6), :keep_street) == :amber
+}
+
 test "a truck that's out for the day can neither finish nor take a street" {
   world = replay(alder_is_out, at(7, 0)).world
   expect answer(world, :tanner_row, :alder) is :cannot_finish

@@ -77,6 +77,24 @@ test "at any minute after a rescue, no way of sharing out the streets saves them
   for later in rescue.at + 1..=day_end { expect not can_all_be_saved(search, later) }
 }
 
+test "Monday isn't called lost while calls made one at a time would still save every street" {
+  calls = [
+    Call { at: at(12, 43), street: :falcon_way, crew: :birch },
+    Call { at: at(12, 43), street: :friars_walk, crew: :cedar },
+    Call { at: at(12, 43), street: :weir_lane, crew: :damson },
+    Call { at: at(13, 6), street: :archer_row, crew: :cedar },
+    Call { at: at(13, 17), street: :beacon_rise, crew: :birch },
+    Call { at: at(13, 21), street: :herons_reach, crew: :damson },
+    Call { at: at(13, 28), street: :keep_street, crew: :cedar },
+    Call { at: at(13, 32), street: :tower_hill, crew: :birch },
+    Call { at: at(13, 46), street: :abbey_road, crew: :cedar },
+    Call { at: at(13, 47), street: :well_street, crew: :birch },
+    Call { at: at(13, 51), street: :chapel_row, crew: :damson },
+  ]
+  expect saves(:hose, calls) and missed_with(:hose, calls).is_empty()
+  expect review_of(:hose).rescue?.at == at(12, 43)
+}
+
 // The fitter gives up at 12:10. From the depot, Cedar needs 9 minutes to reach Keep Street, 18 for
 // the bins that Alder left, and 29 to reach the tip, so it has to be told by 13:34.
 test "Keep Street goes amber when the fitter gives up, and red after its last call" {
