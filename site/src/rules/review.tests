@@ -1,6 +1,7 @@
 import ./clock { at, day_end }
-import ./replay { replay }
+import ./replay { Replay, replay }
 import ./shifts { Shift }
+import ./world { Span }
 
 fn review_of(shift: Shift) -> Review { review(shifts.record(shift)) }
 
@@ -52,10 +53,17 @@ fn add_loads(search: Search, world: World, crew: Crew, taken: Int, edit loads: S
 }
 
 fn can_all_be_saved(search: Search, minute: Int) -> Bool {
-  var covered = Set.of([0])
-  for crew in Crew.all {
-    var loads = Set<Int>(), together = Set<Int>()
+  covers_every_street(search, Crew.all.map(crew => {
+    var loads = Set<Int>()
     add_loads(search, search.worlds[minute - clock.day_start], crew, 0, edit loads)
+    loads
+  }))
+}
+
+fn covers_every_street(search: Search, loads_by_crew: [Set<Int>]) -> Bool {
+  var covered = Set.of([0])
+  for loads in loads_by_crew {
+    var together = Set<Int>()
     for others in covered {
       for load in loads { _ = together.add(others | load) }
     }
@@ -75,6 +83,55 @@ test "at any minute after a rescue, no way of sharing out the streets saves them
   search = Search { day: shifts.record(shift), worlds, missed }
   expect can_all_be_saved(search, rescue.at)
   for later in rescue.at + 1..=day_end { expect not can_all_be_saved(search, later) }
+}
+
+// Like add_loads, but each further street is handed over only as the crew finishes one. So it's
+// the supervisor who picks their order, and not the crew.
+fn add_loads_in_turn(search: Search, world: World, crew: Crew, taken: Int, edit loads: Set<Int>) {
+  _ = loads.add(taken)
+  later = search.day.filter(event => event.at > world.now)
+  for index, street in search.missed {
+    if not world.can_hand_over(street, crew) { continue }
+    trial = world.with_handover(street, crew)
+    if not search.gets_through(trial, crew) { continue }
+    for span in live_on(trial, later, day_end).spans {
+      if span.crew == crew and span.job is :lifting(_, _, _) and span.is_finished {
+        then = live_on(trial, later, span.until).world
+        add_loads_in_turn(search, then, crew, taken | (1 << index), edit loads)
+      }
+    }
+  }
+}
+
+fn live_on(take world: World, later: [Event], minute: Int) -> Replay {
+  var spans = List<Span>()
+  heard = later.filter(event => event.at <= minute)
+  for event in heard {
+    spans.append(world.run_until(event.at))
+    world.hear(event.news)
+  }
+
+  spans.append(world.run_until(minute))
+  Replay { world, heard, spans }
+}
+
+// Each crew can get its first call in any of these towns.
+fn can_all_be_saved_in_turn(search: Search, worlds: [World]) -> Bool {
+  covers_every_street(search, Crew.all.map(crew => {
+    var loads = Set<Int>()
+    for world in worlds { add_loads_in_turn(search, world, crew, 0, edit loads) }
+    loads
+  }))
+}
+
+test "nor does handing them over one at a time, in any order" {
+  set_time_limit(240s)
+  shift = each(Shift.all)
+  rescue = review_of(shift).rescue else panic("every shift can be saved")
+  worlds = every_minute(shifts.record(shift))[rescue.at - clock.day_start..]
+  search = Search { day: shifts.record(shift), worlds, missed: missed_with(shift, []) }
+  expect not can_all_be_saved_in_turn(search, worlds[1..])
+  expect can_all_be_saved_in_turn(search, worlds[..1])
 }
 
 test "Monday isn't called lost while calls made one at a time would still save every street" {

@@ -86,6 +86,32 @@ test "a truck starts each job where it stands, and never enters a blocked lane" 
   }
 }
 
+// With bins this light, a crew goes to the tip just once.
+const light_bins: List<Event> =
+  Crew.all.map(crew => Event { at: clock.day_start, news: :heavy_bins(crew, 1) })
+
+fn finish_with(world: World, crew: Crew, round: [Street]) -> Int {
+  var trial = copy world
+  trial.trucks[Int(crew)].round = round
+  trial.outlook_without_closing(crew).last_at_tip else panic("a street's load is tipped")
+}
+
+// This drives each order out, where the crew only reckons.
+test "a crew would finish no sooner with a handed street anywhere else in its round" (
+  minute: Minute,
+  crew: Crew,
+) {
+  world = replay(light_bins, minute).world
+  for street in Street.all.filter(it => world.can_hand_over(it, crew)) {
+    handed = world.with_handover(street, crew)
+    chosen = finish_with(handed, crew, handed.truck(crew).round)
+    own = world.truck(crew).round
+    for place in 0..=own.size {
+      expect chosen <= finish_with(handed, crew, own[..place] + [street] + own[place..])
+    }
+  }
+}
+
 test "with hindsight, running one crew ends as replaying the whole day does" (
   seed: Int,
   minute: Minute,
