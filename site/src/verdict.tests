@@ -3,15 +3,15 @@ import ./helpers { clock_on, open_reviewed, scrub_to }
 
 with test_tabs
 
-test "Monday was lost at 12:19, and its rescue saves all eleven streets" {
+test "Monday was lost at 12:43, and its rescue saves all eleven streets" {
   set_time_limit(120s)
   tab = open_reviewed("Monday Burst hose")
-  expect tab.texts(css(".verdict .headline")) == ["The day was lost at 12:19"]
+  expect tab.texts(css(".verdict .headline")) == ["The day was lost at 12:43"]
   expect tab.has_text(css(".verdict"), "Birch, Cedar and Damson could have shared out all 11.")
-  expect tab.has_text(css(".verdict"), "The first warning came 3h 53m earlier, at 08:26.")
+  expect tab.has_text(css(".verdict"), "The first warning came 4h 17m earlier, at 08:26.")
 
   tab.click("Try the rescue")
-  expect clock_on(tab) == "12:19" and tab.count(css(".call")) == 11
+  expect clock_on(tab) == "12:43" and tab.count(css(".call")) == 11
   expect tab.texts(css(".trial p")) == ["All 11 streets saved"]
   scrub_to(tab, 15, 30)
   expect tab.texts(css("#tried .tally li")) == ["53 collected", "0 on course", "0 amber", "0 red"]

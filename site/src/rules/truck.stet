@@ -110,20 +110,42 @@ fn Truck.fit_in(edit self, street: Street) {
 
   var from = @junction, best_place = 0, least = Int.max_value()
   for place, next in @round {
-    if @stint.job is :lifting(current, _, _) and current == next { continue }
-    start = nearer_end(next, from)
-    minutes = detour(from, street, start)
+    if @is_lifting(next) { continue }
+    minutes = @detour(from, street, @round[place..])
     if minutes <= least { (best_place, least) = (place, minutes) }
-    from = next.other_end(start)
+    from = leg(from, next).end
   }
 
-  if detour(from, street, :tip) <= least { best_place = @round.size }
+  if @detour(from, street, []) <= least { best_place = @round.size }
   @round.insert(best_place, street)
 }
 
-fn detour(from: Junction, street: Street, to: Junction) -> Int {
+// The driving that a street adds, on the way through the later ones to the tip. It can change the
+// end at which each of them is started, so both ways are followed until they meet.
+fn Truck.detour(self, from: Junction, street: Street, later: [Street]) -> Int {
+  first = leg(from, street)
+  var longer = first.end, usual = from, minutes = first.minutes
+  for next in later {
+    if longer == usual { break }
+    if @is_lifting(next) { continue }
+    (longer_leg, usual_leg) = (leg(longer, next), leg(usual, next))
+    minutes += longer_leg.minutes - usual_leg.minutes
+    (longer, usual) = (longer_leg.end, usual_leg.end)
+  }
+
+  minutes + usual_minutes(longer, :tip) - usual_minutes(usual, :tip)
+}
+
+fn Truck.is_lifting(self, street: Street) -> Bool {
+  @stint.job is :lifting(current, _, _) and current == street
+}
+
+// The drive to a street, and the end at which the crew comes out of it.
+data Leg { minutes: Int, end: Junction }
+
+fn leg(from: Junction, street: Street) -> Leg {
   start = nearer_end(street, from)
-  usual_minutes(from, start) + usual_minutes(street.other_end(start), to) - usual_minutes(from, to)
+  Leg { minutes: usual_minutes(from, start), end: street.other_end(start) }
 }
 
 test "a street is fitted in where the round passes it" {
