@@ -38,6 +38,20 @@ test "a crew that's too full says so" {
   expect tab.has_text(css(".answers .crew-damson"), "No room.")
 }
 
+// Alder has no room for its own Well Street, whether or not it takes Lark Rise.
+test "a crew that would still be a street short doesn't promise time to spare" {
+  set_time_limit(120s)
+  tab = open_at(7, 0)
+  tab.click(role(:tab, "Wednesday After the holiday"))
+  scrub_to(tab, 8, 35)
+  tab.click(css("[data-street=lark_rise] text"))
+  expect tab.texts(css(".answers .crew-alder p"))
+    == ["Alder Has room and time for it, but would still be 1 street short."]
+
+  tab.click("Hand over to Alder")
+  expect tab.has_text(css("#tried .strip.late.crew-alder"), "late, 1 street short")
+}
+
 test "a handover plays beside the recorded day, and leaves that as it was" {
   set_time_limit(120s)
   tab = open_at(15, 30)
