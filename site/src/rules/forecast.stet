@@ -150,6 +150,10 @@ pub type Answer = can_take(Int) | no_room(Int) | no_time(Int) | cannot_finish | 
 pub fn answer(world: World, street: Street, crew: Crew) -> Answer {
   claim (result is :can_take(_)) == could_save(world, street, crew)
 
+  // A crew that promises a finish in time would have its whole round tipped, and at that minute.
+  spec ending = world.with_handover(street, crew).solo_at(crew, clock.day_end)
+  claim if result is :can_take(finish) { ending.is_done() and ending.truck.last_at_tip == finish }
+
   if not routes.is_neighbor(crew, street) { return :too_far }
   trial = world.with_handover(street, crew)
   if can_take(world, street, crew, world.outlook(crew).left) {
