@@ -22,6 +22,8 @@ pub fn reply(answer: Answer, closing: Int) -> Text {
   match answer {
     :can_take(finish) =>
       "Has room and time. Would finish {time_text(finish)}, {span_text(closing - finish)} to spare."
+    :can_take_but_short(streets) =>
+      "Has room and time for it, but would still be {streets.with_noun("street", "streets")} short."
     :no_room(finish) => "No room. An extra trip to the tip would take until {time_text(finish)}."
     :no_time(finish) => "No time. Wouldn't reach the tip until {time_text(finish)}."
     :cannot_finish => "Couldn't get it to the tip today."

@@ -144,20 +144,32 @@ fn finish_of(outlook: Outlook) -> Finish {
   if outlook.last_at_tip is some(minute) { :at(minute) } else { :nothing_to_tip }
 }
 
-// Whether a crew could take a street, or else why not. A time is when it would then finish.
-pub type Answer = can_take(Int) | no_room(Int) | no_time(Int) | cannot_finish | too_far
+// Whether a crew could take a street, or else why not. A time is when it would then finish. A crew
+// that's set to miss streets either way can say yes too, but has no finish to promise.
+pub type Answer =
+  | can_take(Int)
+  | can_take_but_short(streets: Int)
+  | no_room(Int)
+  | no_time(Int)
+  | cannot_finish
+  | too_far
+
+pub fn Answer.is_yes(self) -> Bool { self is :can_take(_) | :can_take_but_short(_) }
 
 pub fn answer(world: World, street: Street, crew: Crew) -> Answer {
-  claim (result is :can_take(_)) == could_save(world, street, crew)
+  claim (result is :can_take(_) | :can_take_but_short(_)) == could_save(world, street, crew)
 
   // A crew that promises a finish in time would have its whole round tipped, and at that minute.
   spec ending = world.with_handover(street, crew).solo_at(crew, clock.day_end)
   claim if result is :can_take(finish) { ending.is_done() and ending.truck.last_at_tip == finish }
+  claim if result is :can_take_but_short(streets) { streets == ending.truck.round.size > 0 }
 
   if not routes.is_neighbor(crew, street) { return :too_far }
   trial = world.with_handover(street, crew)
   if can_take(world, street, crew, world.outlook(crew).left) {
-    return :can_take(trial.outlook(crew).last_at_tip else panic("the street's load was tipped"))
+    outlook = trial.outlook(crew)
+    if not outlook.left.is_empty() { return :can_take_but_short(outlook.left.size) }
+    return :can_take(outlook.last_at_tip else panic("the street's load was tipped"))
   }
 
   with_street = projection(trial, crew)

@@ -135,7 +135,7 @@ test "a crew that says yes names a time by closing, and one that says no names a
         match answer(world, street, crew) {
           :can_take(finish) => expect finish <= world.conditions.closing
           :no_room(finish) | :no_time(finish) => expect finish > world.conditions.closing
-          :cannot_finish | :too_far => {}
+          :can_take_but_short(_) | :cannot_finish | :too_far => {}
         }
       }
     }

@@ -116,7 +116,7 @@ view CrewAnswer(street: Street, crew: Crew) {
     <p><b>{crew.label}</b>" {advice.reply(@answer, desk.working.world.conditions.closing)}"</p>
     <button
       class="small"
-      class.primary={@answer is :can_take(_)}
+      class.primary={@answer.is_yes()}
       aria-label="Hand over to {crew.label}"
       disabled={@answer == :too_far}
       on.click={desk.hand_over(street, crew)}
