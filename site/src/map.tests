@@ -1,5 +1,5 @@
 import test_tabs { css, open_tab }
-import ./helpers { open_at, scrub_to }
+import ./helpers { hand_over, open_at, scrub_to }
 
 with test_tabs
 
@@ -36,6 +36,17 @@ test "the weights add up, and a truck is drawn as far along as it has worked" {
   // Alder is stuck with 257 bins aboard, and the other three rounds have 3,088.
   scrub_to(tab, 15, 30)
   expect tab.texts(css(".weights")) == ["46,830 kg collected = 3,598 aboard + 43,232 tipped"]
+}
+
+// Keep Street runs from y = 50 to y = 160, and Alder lifted the first 12 of its 81 bins. Cedar
+// comes from the other end at 13:39, and has lifted 20 more by 13:44.
+test "bins that have been emptied stay empty, when a second crew starts from the other end" {
+  tab = open_at(13, 30)
+  hand_over(tab, "keep_street", "Cedar")
+  scrub_to(tab, 13, 44)
+  full = css("#tried [data-street=keep_street] .full")
+  ends = ["y1", "y2"].filter_map(name => tab.attribute(full, name)?.to_float())
+  expect ends.map(y => y.to_fixed(0)).sorted() == ["133", "66"]
 }
 
 test "a blocked lane and a breakdown are marked for as long as they last" {
