@@ -26,7 +26,7 @@ A **late finish** is the minute at which a crew's last load would reach the tip'
 
 A strip says "Won't finish" if the truck, or a lane that it needs, is out for the day. It also does if the crew will give up on a street or a load that a reopened lane would have got to the tip in time.
 
-The model counts a street's bins, and doesn't know which are full. So if a second crew starts a half-done street from the other end, its full bins are redrawn from that end.
+A crew that's handed a half-done street starts at the nearer end, and goes along all of it in the time that the full bins take.
 
 Each street is judged by itself, so several can be amber when there's no longer time for them all. "The day was lost" is the last minute at which handing over the missed streets, all at once, would have saved every one. The search doesn't try calls at different minutes, or moving streets that weren't missed, so you may be able to beat it.
 

@@ -37,9 +37,9 @@ fn lift_entry(last: Span, spans: [Span]) -> Entry? {
 fn lifted(spans: [Span], crew: Crew, street: Street) -> (Int, Int) {
   var bins = 0, kg = 0
   for span in spans {
-    if span.crew == crew and span.job is :lifting(worked, _, bin_kg) and worked == street {
+    if span.crew == crew and span.job is :lifting(worked, _, _) and worked == street {
       kg += span.load_after - span.load_before
-      bins += (span.load_after - span.load_before) / bin_kg
+      bins += span.bins_lifted()
     }
   }
 

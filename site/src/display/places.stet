@@ -67,25 +67,24 @@ fn standing_pose(junction: Junction, crew: Crew) -> Pose {
   Pose { point: Point { x: F64(x), y: F64(y) }, angle: 0.0 }
 }
 
-// The two ends of the stretch of a street whose bins are still full.
-pub fn stretch_left(world: World, spans: [Span], street: Street) -> (Point, Point) {
-  start = if 0 < world.bins_left(street) < street.bins {
-    end_begun_at(spans, street)
-  } else {
-    street.from
-  }
-
-  end = street.other_end(start)
-  done = 1.0 - F64(world.bins_left(street)) / F64(street.bins)
-  (along(start, end, done), along(start, end, 1.0))
+// The two ends of the stretch of a street whose bins are still full. It can have been worked from
+// both ends, if it was handed over half done.
+pub fn stretch_left(spans: [Span], street: Street) -> (Point, Point) {
+  (
+    along(street.from, street.to, part_emptied(spans, street, street.from)),
+    along(street.to, street.from, part_emptied(spans, street, street.to)),
+  )
 }
 
-fn end_begun_at(spans: [Span], street: Street) -> Junction {
-  for span in reverse spans {
-    if span.job is :lifting(worked, from, _) and worked == street { return from }
+fn part_emptied(spans: [Span], street: Street, end: Junction) -> F64 {
+  var bins = 0
+  for span in spans {
+    if span.job is :lifting(worked, from, _) and (worked, from) == (street, end) {
+      bins += span.bins_lifted()
+    }
   }
 
-  street.from
+  F64(bins) / F64(street.bins)
 }
 
 expect label_angle(:b3, :a3) == 0.0 and label_angle(:b1, :b2) == -90.0

@@ -5,10 +5,7 @@ import ../rules/events { Event }
 import ../rules/replay { Replay, replay }
 
 fn drawing(moment: Replay, street: Street) -> (List<Pose>, (Point, Point)) {
-  (
-    moves(moment.world).map(move => move.pose_at(0.0)),
-    stretch_left(moment.world, moment.spans, street),
-  )
+  (moves(moment.world).map(move => move.pose_at(0.0)), stretch_left(moment.spans, street))
 }
 
 test "a handover moves no truck and no bin on the map" (seed: Int, minute: Minute) {
@@ -26,8 +23,8 @@ test "a handover moves no truck and no bin on the map" (seed: Int, minute: Minut
 // Birch works Mill Lane backward, from y = 270 to y = 160, and by 06:50 has done 20 of its 89 bins.
 test "the bins that a crew leaves stay at the end that it hadn't reached" {
   moment = replay([Event { at: at(6, 50), news: :handover(:mill_lane, :damson) }], at(6, 55))
-  (start, end) = stretch_left(moment.world, moment.spans, :mill_lane)
-  expect (start.y.round(), end.y) == (245.0, 160.0)
+  (start, end) = stretch_left(moment.spans, :mill_lane)
+  expect (start.y, end.y.round()) == (160.0, 245.0)
 }
 
 // How far along a street a point is, in bins.
@@ -48,7 +45,7 @@ test "however a street is passed about, the map fills no bin again, and shows al
   for minute in clock.day_start..=clock.usual_closing {
     moment = replay(day, minute)
     holder = moment.world.holder(street) else return
-    (one, other) = stretch_left(moment.world, moment.spans, street)
+    (one, other) = stretch_left(moment.spans, street)
     ends = [bins_along(street, one), bins_along(street, other)].sorted()
     expect first <= ends[0] and ends[1] <= last
     expect ends[1] - ends[0] == moment.world.bins_left(street)

@@ -21,6 +21,11 @@ pub data Span {
   is_finished: Bool,
 }
 
+pub fn Span.bins_lifted(self) -> Int {
+  :lifting(_, _, bin_kg) = @job else return 0
+  (@load_after - @load_before) / bin_kg
+}
+
 pub type World {
   pub readonly now: Int,
   pub readonly conditions: Conditions,

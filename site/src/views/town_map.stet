@@ -41,7 +41,7 @@ pub view TownMap(scene: Scene, label: Str) {
 view StreetLine(scene: Scene, street: Street) {
   live status = scene.forecast.status(street)
   live crew = scene.world.holder(street) else street.crew
-  live stretch = places.stretch_left(scene.world, scene.spans, street)
+  live stretch = places.stretch_left(scene.spans, street)
 
   (from, to) = (street.from, street.to)
   middle = places.along(from, to, 0.5)
