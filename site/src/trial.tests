@@ -53,6 +53,21 @@ test "both versions play from just before the first call, until the calls are cl
   expect tab.count(css(".board")) == 1
 }
 
+test "her calls outlast a reload, in every shift" {
+  set_time_limit(120s)
+  tab = open_at(13, 30)
+  hand_over(tab, "keep_street", "Cedar")
+  tab.click(role(:tab, "Tuesday Bridge strike"))
+  scrub_to(tab, 13, 0)
+  hand_over(tab, "dyers_lane", "Birch")
+
+  tab.reload()
+  expect tab.texts(css(".call")) == ["13:30 Keep Street → Cedar"]
+  expect tab.texts(css(".trial p")) == ["10 missed, not 11", "Saves Keep Street."]
+  tab.click(role(:tab, "Tuesday Bridge strike"))
+  expect tab.texts(css(".call")) == ["13:00 Dyers Lane → Birch"]
+}
+
 test "clicking about at random, with a call being tried, breaks nothing" {
   set_time_limit(240s)
   tab = open_at(12, 15)
