@@ -12,7 +12,7 @@ import ./rules/town { Crew }
 
 with test_tabs
 
-type Step = scrub | skip | play | call | take_back | change_shift
+type Step = scrub | skip | play | call | take_back | change_shift | reload
 
 data Note { shift: Shift, minute: Minute = day_end, calls: List<Call> = [] }
 
@@ -48,7 +48,7 @@ fn make_a_call(tab: BrowserTab, edit note: Note, edit rng: Rng) {
 
 fn take_step(tab: BrowserTab, step: Step, edit note: Note, edit rng: Rng) {
   match step {
-    :scrub | :change_shift => {
+    :scrub | :change_shift | :reload => {
       note.minute = day_start + rng.below(420)
       scrub_to(tab, note.minute / 60, note.minute % 60)
     }
@@ -82,6 +82,14 @@ test "whatever she does, the boards show just the record, the minute and her cal
     if step == :change_shift {
       (open, other) = (other, open)
       tab.click(role(:tab, "{open.shift.weekday} {open.shift.title}"))
+      expect_wall(tab, open)
+    }
+
+    // The page opens on the end of Monday again, with every shift's calls as she left them.
+    if step == :reload {
+      tab.reload()
+      if open.shift != :hose { (open, other) = (other, open) }
+      (open.minute, other.minute) = (day_end, day_end)
       expect_wall(tab, open)
     }
 
