@@ -13,7 +13,7 @@ It's a web page with no server, written in Stet. Stet's pages are experimental, 
 
 - A shift opens on how it ended. Press **Replay the day**, or drag along the timeline.
 - A street that's set to be missed is **amber** while a neighboring crew has the room and time for it, and **red** once none does. Each truck's strip has its load, its trips to unload, and its projected finish against the tip's closing time.
-- Pick a street, and **hand it over**. Your version plays beside the recorded one, and meets the same troubles. Your calls last until the page is reloaded.
+- Pick a street, and **hand it over**. Your version plays beside the recorded one, and meets the same troubles. Your calls outlast a reload, and are kept until the tab is closed. Each tab has its own.
 - **Try the rescue** makes the calls that would have saved the whole day, and **Last calls** has the last chance for each street by itself. **Help** lists the keys.
 
 The boards and the feed know only what had been heard by the minute on the clock, and believe an estimate until it's corrected. The timeline, the last calls and the card that says how the day ends use hindsight.

@@ -1,5 +1,6 @@
 // The page's state.
-import ./rules/controls { Controls }
+import storage
+import ./rules/controls { Controls, Notebook }
 import ./rules/events { Call }
 import ./rules/shifts { Shift }
 import ./rules/town { Crew, Street }
@@ -10,7 +11,10 @@ pub table Speed | label: Str | minutes_a_second: F64 {
   fast          | "Fast"     | 30.0
 }
 
-var state = Controls()
+// Each tab has its own calls, so none can overwrite another's, and a new one opens on the record.
+live saved = storage.slot("calls", Notebook {}, area: :tab)
+
+var state = Controls(@saved.value)
 pub var speed = Speed.normal
 pub var selected: Street? = none
 
@@ -62,6 +66,15 @@ pub fn play_or_pause() {
 }
 
 pub fn set_speed(next: Speed) { @speed = next }
+
+live notebook = @state.notebook()
+
+// This follows the calls themselves, so no handler has to remember to save them.
+task save_the_calls {
+  restart on @notebook
+
+  if @notebook != @saved.value { @saved.set(@notebook) }
+}
 
 task run_the_clock {
   run while @is_playing

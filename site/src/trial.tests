@@ -66,6 +66,31 @@ test "her calls outlast a reload, in every shift" {
   expect tab.texts(css(".trial p")) == ["10 missed, not 11", "Saves Keep Street."]
   tab.click(role(:tab, "Tuesday Bridge strike"))
   expect tab.texts(css(".call")) == ["13:00 Dyers Lane → Birch"]
+
+  tab.click("Clear my calls")
+  tab.reload()
+  tab.click(role(:tab, "Tuesday Bridge strike"))
+  expect tab.count(css(".board")) == 1
+}
+
+test "another tab opens on the record, and leaves her calls alone" {
+  set_time_limit(120s)
+  tab = open_at(13, 30)
+  hand_over(tab, "keep_street", "Cedar")
+  other = open_at(12, 30)
+  expect other.count(css(".board")) == 1
+  hand_over(other, "weir_lane", "Birch")
+
+  tab.reload()
+  expect tab.texts(css(".call")) == ["13:30 Keep Street → Cedar"]
+}
+
+test "calls that can't be saved can still be tried" {
+  tab = open_at(13, 30)
+  tab.set_storage_full(true)
+  hand_over(tab, "keep_street", "Cedar")
+  expect tab.texts(css(".call")) == ["13:30 Keep Street → Cedar"]
+  expect tab.count(role(:alert)) == 1
 }
 
 test "clicking about at random, with a call being tried, breaks nothing" {

@@ -1,5 +1,6 @@
 // All that the page's controls can change about the boards. The page keeps one of these in a var,
 // so its claims hold whatever a handler does, including one that's added later.
+import json { Json }
 import ./clock { day_end, day_start }
 import ./events { Call }
 import ./scene { Scene }
@@ -31,8 +32,17 @@ pub type Controls {
     }
   }
 
-pub fn Controls.new() -> Controls {
-  Controls { sessions: Shift.all.map(shift => Session(shift)) }
+// Her calls in each shift that has any. They're all that outlasts a reload.
+pub data Notebook { calls: Map<Shift, List<Call>> = Map() }
+Notebook is Json
+
+pub fn Controls.new(notebook: Notebook) -> Controls {
+  Controls { sessions: Shift.all.map(shift => Session(shift, notebook.calls.get(shift) else [])) }
+}
+
+pub fn Controls.notebook(self) -> Notebook {
+  tried = @sessions.filter(session => not session.calls.is_empty())
+  Notebook { calls: Map.of(tried, session => (session.shift, session.calls)) }
 }
 
 pub fn Controls.current(self) -> read Session { @sessions[Int(@shift)] }

@@ -1,4 +1,5 @@
 // What the control room hears during a day, and the conditions that it leaves the crews working in.
+import json { Json }
 import ./clock { Minute }
 import ./town { Crew, Lane, Street }
 
@@ -31,6 +32,7 @@ pub data Event { at: Minute, news: News, note: Text = "" }
 
 // The supervisor's decision to hand a street to a crew.
 pub data Call { at: Minute, street: Street, crew: Crew }
+pub Call is Json
 
 pub fn Call.event(self) -> Event { Event { at: @at, news: :handover(@street, @crew) } }
 

@@ -13,7 +13,7 @@ pub type Session {
 }
 
 // A session opens on how the day ended, which is all that she knows at first.
-pub fn Session.new(shift: Shift) -> Session { Session { shift } }
+pub fn Session.new(shift: Shift, calls: [Call] = []) -> Session { Session { shift, calls } }
 
 pub fn Session.recorded(self) -> Scene { Scene(shifts.record(@shift), @minute) }
 
