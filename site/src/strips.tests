@@ -1,5 +1,5 @@
 import test_tabs { css, role }
-import ./helpers { open_at, scrub_to }
+import ./helpers { hand_over, open_at, scrub_to }
 
 with test_tabs
 
@@ -37,6 +37,13 @@ test "each strip shows its own truck's work and load" {
   // It will have 994 kg at 06:54, and 2,044 kg at 07:13.
   projected = tab.attribute(css(".crew-alder .projected"), "points") else ""
   expect projected.starts_with("410,93 414,91 433,80 ")
+}
+
+test "a crew isn't said to be driving to a street that has been handed to another" {
+  tab = open_at(6, 32)
+  hand_over(tab, "mill_lane", "Damson")
+  expect tab.texts(css(".strip.crew-birch .doing"))
+    == ["Driving to Mill Lane", "Driving to a junction"]
 }
 
 // Cedar's tickets are at 09:55 and 12:27, each after 22 minutes of driving and 10 of unloading.
