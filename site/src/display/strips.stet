@@ -12,7 +12,8 @@ pub const strip_scale = Scale { from: clock.day_start, until: clock.at(17, 0) }
 
 pub fn doing(world: World, crew: Crew) -> Text {
   match world.job(crew) {
-    :driving(_, :street(street)) => "Driving to {street.label}"
+    :driving(_, :street(street)) if world.holder(street) == crew => "Driving to {street.label}"
+    :driving(_, :street(_)) => "Driving to a junction"
     :driving(_, :tip) => "Driving to the tip"
     :driving(_, :depot) => "Driving to the depot"
     :driving(_, :leaving) => "Pulling out"
