@@ -57,6 +57,9 @@ pub fn Controls.open(edit self, shift: Shift) {
 pub fn Controls.hand_over(edit self, street: Street, crew: Crew) {
   claim identical(@current().recorded(), old @current().recorded())
   claim @current().calls.has(Call { at: old @current().minute, street, crew })
+  claim every call in old @current().calls {
+    @current().calls.has(call) or (call.street == street and call.at >= @current().minute)
+  }
 
   @pause()
   @sessions[Int(@shift)].hand_over(street, crew)

@@ -164,6 +164,9 @@ pub fn answer(world: World, street: Street, crew: Crew) -> Answer {
   claim if result is :can_take(finish) { ending.is_done() and ending.truck.last_at_tip == finish }
   claim if result is :can_take_but_short(streets) { streets == ending.truck.round.size > 0 }
 
+  // This is the one answer that she can't overrule.
+  claim (result == :too_far) == not routes.is_neighbor(crew, street)
+
   if not routes.is_neighbor(crew, street) { return :too_far }
   trial = world.with_handover(street, crew)
   if can_take(world, street, crew, world.outlook(crew).left) {

@@ -35,7 +35,17 @@ pub fn Session.go_to(edit self, minute: Int) {
 pub fn Session.hand_over(edit self, street: Street, crew: Crew) {
   claim @shift == old @shift and identical(@recorded(), old @recorded())
   claim @calls.has(Call { at: @minute, street, crew })
-  claim every call in old @calls { call.street == street or @calls.has(call) }
+  claim @minute == old @minute
+
+  // No other call is lost, and none is made up.
+  claim every call: Call {
+    @calls.has(call)
+      == if call.street == street and call.at >= @minute {
+        call == Call { at: @minute, street, crew }
+      } else {
+        (old @calls).has(call)
+      }
+  }
 
   now = @minute
   @calls.retain(call => call.street != street or call.at < now)

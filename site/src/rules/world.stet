@@ -126,6 +126,18 @@ pub fn World.hear(edit self, news: News) {
     identical(@truck(crew).place(), (old self).truck(crew).place())
   }
 
+  // Only a handover changes who has a street, and only of the street that it names.
+  claim every street: Street {
+    every crew: Crew {
+      @truck(crew).round.has(street)
+        == if news is :handover(handed, taker) and handed == street and (old self).is_news(news) {
+          crew == taker
+        } else {
+          (old self).truck(crew).round.has(street)
+        }
+    }
+  }
+
   if not @is_news(news) { return }
   @rouse_crews()
   match news {
