@@ -7,7 +7,10 @@ test "Monday was lost at 12:43, and its rescue saves all eleven streets" {
   set_time_limit(120s)
   tab = open_reviewed("Monday Burst hose")
   expect tab.texts(css(".verdict .headline")) == ["The day was lost at 12:43"]
-  expect tab.has_text(css(".verdict"), "Birch, Cedar and Damson could have shared out all 11.")
+  expect tab.has_text(
+    css(".verdict"),
+    "Birch, Cedar and Damson could have shared out all 11 at once.",
+  )
   expect tab.has_text(css(".verdict"), "The first warning came 4h 17m earlier, at 08:26.")
 
   tab.click("Try the rescue")

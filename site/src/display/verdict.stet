@@ -5,7 +5,8 @@ import ../rules/town { Crew }
 
 pub fn last_chance(rescue: Rescue) -> Text {
   crews = Crew.all.filter(crew => rescue.calls.any(call => call.crew == crew))
-  "Until then, {listed(crews)} could have shared out all {rescue.calls.size}. After it, only some."
+  count = rescue.calls.size
+  "Until then, {listed(crews)} could have shared out all {count} at once. After it, only some."
 }
 
 // Whether anyone watching the wall could have known in time.

@@ -74,6 +74,29 @@ fn covers_every_street(search: Search, loads_by_crew: [Set<Int>]) -> Bool {
   covered.has((1 << search.missed.size) - 1)
 }
 
+// The card says "until then", and names the crews.
+test "at any minute before a rescue, the same crews could have saved every street" {
+  set_time_limit(120s)
+  shift = each(Shift.all)
+  rescue = review_of(shift).rescue else panic("every shift can be saved")
+  worlds = every_minute(shifts.record(shift))
+  search = Search { day: shifts.record(shift), worlds, missed: missed_with(shift, []) }
+  crews = Crew.all.filter(crew => rescue.calls.any(call => call.crew == crew))
+  for world in worlds[..rescue.at - clock.day_start] {
+    expect can_share_out(search, world, search.missed, crews)
+  }
+}
+
+fn can_share_out(search: Search, world: World, streets: [Street], crews: [Crew]) -> Bool {
+  street = streets.first() else return true
+  crews.any(crew => {
+    trial = world.with_handover(street, crew)
+    world.can_hand_over(street, crew)
+      and search.gets_through(trial, crew)
+      and can_share_out(search, trial, streets[1..], crews)
+  })
+}
+
 test "at any minute after a rescue, no way of sharing out the streets saves them all" {
   set_time_limit(120s)
   shift = each(Shift.all)
@@ -150,6 +173,20 @@ test "Monday isn't called lost while calls made one at a time would still save e
   ]
   expect saves(:hose, calls) and missed_with(:hose, calls).is_empty()
   expect review_of(:hose).rescue?.at == at(12, 43)
+}
+
+// README.md puts this to the owner. The page's words allow for it.
+test "passing a street on a second time can beat the search" {
+  calls = [
+    Call { at: at(12, 24), street: :tanner_row, crew: :damson },
+    Call { at: at(12, 24), street: :dyers_lane, crew: :damson },
+    Call { at: at(12, 24), street: :gas_street, crew: :alder },
+    Call { at: at(12, 30), street: :silver_street, crew: :birch },
+    Call { at: at(12, 59), street: :dyers_lane, crew: :cedar },
+    Call { at: at(13, 1), street: :well_street, crew: :damson },
+  ]
+  expect review_of(:holiday).rescue?.at == at(12, 23)
+  expect saves(:holiday, calls) and missed_with(:holiday, calls).is_empty()
 }
 
 // The fitter gives up at 12:10. From the depot, Cedar needs 9 minutes to reach Keep Street, 18 for

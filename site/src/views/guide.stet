@@ -38,7 +38,7 @@ pub view Help(on.close) {
         </p>
         <p>
           <b>"When the day was lost. "</b>
-          "That's the last minute at which handing over all the missed streets at once would have saved every one. They can stay amber after it, since each is judged by itself."
+          "That's the last minute at which handing over all the missed streets at once would have saved every one. They can stay amber after it, since each is judged by itself. Passing a street on a second time can win a few more minutes."
         </p>
       </div>
       <shortcuts.Sheet commands={keys.commands}/>

@@ -49,7 +49,7 @@ pub view LastCalls(review: Review, on.close) {
       <button class="small" on.click={on.close()}>"Close"</button>
     </header>
     <p>
-      "A street's last call is the latest handover that would have saved it, given how the day really went. Each is for that street alone, since the same crew can't be everywhere."
+      "A street's last call is the last minute at which handing it over would have saved it and cost no other, given how the day really went. Each is for that street alone, since the same crew can't be everywhere."
     </p>
     <data_table.Table table={@table} label="Missed streets">
       view cell(row, field) {
