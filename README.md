@@ -9,18 +9,25 @@ It's a web page with no server, written in Stet. Stet's pages are experimental, 
     stet prove          # proves the claims
     stet release        # writes the site to site/dist
 
+## Questions for the owner
+
+1. **Should "the day was lost" count a street that's passed on a second time?** It doesn't now. With that, Monday can be saved until at least 12:47 (not 12:43), Tuesday 12:53 (not 12:47) and Wednesday 12:24 (not 12:23). There are too many such plans to try them all, so the minute would become "the latest found".
+2. **Is a street saved if its load never reaches the tip?** It counts as collected once its bins are lifted. So Tuesday's Cheapside is never amber, though its 1,120 kg stays on Cedar overnight. Otherwise Tuesday would have five missed streets.
+3. **Should crews plan further ahead?** They order their streets by driving alone, and don't reckon on a trip to unload or on a lane that will reopen. So, rarely, a red street turns amber again with no news. A crew also waits for a lane where it stands, and doesn't unload meanwhile.
+4. **Should calls outlast the tab, or be undoable?** Closing the tab, **Clear my calls** and replacing a later call are all final. Keeping calls for good would open the wall on the last person's version.
+
 ## Using it
 
 - A shift opens on how it ended. Press **Replay the day**, or drag along the timeline.
 - A street that's set to be missed is **amber** while a neighboring crew has the room and time for it, and **red** once none does. Each truck's strip has its load, its trips to unload, and its projected finish against the tip's closing time.
-- Pick a street, and **hand it over**. Your version plays beside the recorded one, and meets the same troubles. Your calls outlast a reload, and are kept until the tab is closed. Each tab has its own.
+- Pick a street, and **hand it over**. Your version plays beside the recorded one, and meets the same troubles. A call replaces any about the same street from that minute on. Your calls outlast a reload, and are kept until the tab is closed. Each tab has its own.
 - **Try the rescue** makes the calls that would have saved the whole day, and **Last calls** has the last chance for each street by itself. **Help** lists the keys.
 
 The boards and the feed know only what had been heard by the minute on the clock, and believe an estimate until it's corrected. The timeline, the last calls and the card that says how the day ends use hindsight.
 
 ## The model
 
-A truck holds 10,000 kg, lifts 4 bins a minute, and takes the quickest open route. It starts a street only if all of it will fit aboard and reach the tip's gate by closing, on the lanes that are open now. Once it has set out for a street it keeps to that one, unless news puts it out of reach or the crew is handed another. A crew that's cut off from the tip waits until it closes, and then goes home. A crew that has gone home can be sent out again. A street's neighbors are the crews whose planned rounds come within 15 minutes of it. One has the room and time if it would collect and tip the street, with an extra trip if need be, and miss none of its other streets because of it.
+A truck holds 10,000 kg, lifts 4 bins a minute, and takes the quickest open route. It starts a street only if all of it will fit aboard and reach the tip's gate by closing, on the lanes that are open now. Once it has set out for a street it keeps to that one, unless news puts it out of reach or the crew is handed another. A crew that's cut off from the tip waits until it closes, and then goes home. A crew that has gone home can be sent out again. It fits each street that it's handed into its round wherever that adds the least driving. A street's neighbors are the crews whose planned rounds come within 15 minutes of it. One has the room and time if it would collect and tip the street, with an extra trip if need be, and miss none of its other streets because of it. If it's set to miss some anyway, its answer says how many, and names no finish.
 
 A **late finish** is the minute at which a crew's last load would reach the tip's gate, if it were told at the minute on the clock that the tip would stay open for it. It finishes any street or unloading that it's in, or its drive to the next junction, and goes on by the rules above. It still has to wait for a repair, or for a lane that it needs to reach its streets or the tip, but it stands idle for no other reason. So the finish slips a minute for each minute that the crew really stays at the depot, and it can run past midnight. The strip's words, its finish mark and its dotted line all follow this. After closing the words are "Didn't finish", and the mark and the line go on. A strip ends at 17:00, and a later mark is drawn at its edge.
 
@@ -28,7 +35,7 @@ A strip says "Won't finish" if the truck, or a lane that it needs, is out for th
 
 A crew that's handed a half-done street starts at the nearer end, and goes along all of it in the time that the full bins take.
 
-Each street is judged by itself, so several can be amber when there's no longer time for them all. "The day was lost" is the last minute at which handing over the missed streets, all at once, would have saved every one. The search doesn't try calls at different minutes, or moving streets that weren't missed, so you may be able to beat it.
+Each street is judged by itself, so several can be amber when there's no longer time for them all. "The day was lost" is the last minute at which handing over the missed streets, all at once, would have saved every one. On these four shifts, handing them over one at a time in an order of your own does no better, though passing a street on a second time can. A street's last call is the last minute at which handing it over would have saved it and cost no other.
 
 ## Its rules
 
@@ -38,13 +45,14 @@ These are **proved**, for any events and any calls. They say nothing about a cal
 |-|-|-|-|
 | Weight collected equals weight aboard plus weight tipped | The three are counted separately, and always balance. No news or handover moves any weight. | At the three numbers. | ledger.stet, world.stet |
 | No truck is overloaded | Every lift fits aboard, so the check on each one never fails. | | ledger.stet, world.stet |
-| No street is lost or shared | Each uncollected street is on exactly one round, and a collected one is on none. A handover moves just its own street. | The order of a round isn't covered. | world.stet |
+| No street is lost or shared | Each uncollected street is on exactly one round, and a collected one is on none. A handover moves just its own street, and no other news moves any. | The order of a round isn't covered. | world.stet |
 | Forecasts use only events up to then | Two days that have the same events up to a minute have the same trucks, street colors and projections at that minute. | At the scene that a board is given. | scene.stet |
 | Skipping is the same as living through | The town that the boards skip to is the one that the hindsight search reaches a minute at a time. Both match a model in which each crew works alone. | At the town: its trucks, bins, weights and tickets. The feed and the strips' history aren't compared. | replay.stet, solo.stet |
 | A moment looks the same however it was reached | Both versions' scenes depend only on the shift, the minute and your calls. The clock's controls and the keys never alter your calls, and a paused replay is exactly on its minute. | At the page's state. app.stet stops any handler from going around it, but no claim says which scene a view draws. | controls.stet, session.stet |
 | A handover never alters the recorded day | The recorded scene is the shift's record at that minute, whatever calls are being tried. Your version matches it until your first call. | The same. | controls.stet, session.stet |
+| No call is lost | A call is added to yours, and removes only those about the same street from that minute on. | Taking calls back, and keeping them through a reload, are only tested. | controls.stet, session.stet |
 | A handover leaves each truck where it stands | Each has the same point and heading on the map, just before and just after. | At one handover. Where the truck goes next isn't covered. | world.stet, ../display/places.stet |
-| Amber, then red | With no more news, just the amber and red streets are missed. One is amber exactly when some neighbor, if handed it, would collect it, tip it and lose none of its own. A crew answers that it has room and time in just those cases. | The model shares the crews' choices, the order of a round and the list of neighbors with the code. | forecast.stet |
+| Amber, then red | With no more news, just the amber and red streets are missed. One is amber exactly when some neighbor, if handed it, would collect it, tip it and lose none of its own. A crew answers that it has room and time in just those cases. If it names a finish, it would have its whole round tipped, and reach the gate at that minute. | The model shares the crews' choices, the order of a round and the list of neighbors with the code. Each minute is judged by itself, so nothing says that red stays red. The reason and the time that go with a no are only tested. | forecast.stet |
 | A strip doesn't hide a miss | Its count of streets short is right, and a crew that's short never has a finish by closing time. With no more news, a finish in time is the minute at which the crew last starts to unload. | That it then has nothing left to tip is only tested. | forecast.stet |
 | A late finish is as defined above | A crew that won't get everything tipped has a late finish just when the model has one, and at the same minute. In the model the tip stays open, and an idle crew chooses its next job at once. | The model shares the crews' choices and `Conditions.in_overtime` with the code. So that it's never needlessly idle after that is only tested, as is the dotted line. | forecast.stet, solo.stet |
 
@@ -53,14 +61,14 @@ That no event which the hindsight search looks ahead to is a handover is **check
 These are **only tested**, mostly on generated days that are full of trouble:
 
 - The crews' choices. With no more news, a crew that sets out for a street collects it and tips its load. It starts each job where it stands, enters no blocked lane, and is never idle when thinking again would find it something to do.
-- The routes and the neighbors, against a slow model.
+- The routes and the neighbors, against a slow model, and a handed street's place in a round, by driving out every other.
 - A late finish counts no time in which the crew stands idle when it could be working. A test follows each dotted line, and finds the repair or the blocked lane behind every standstill.
 - The finishes that are in time, and that saving an amber street costs the other crews nothing, by replaying the whole day.
-- The last calls and the minute at which each day was lost, by trying every later minute of the four shifts.
-- All that the page draws, and that each control asks for the right change. Page tests read back the figures, the lists and the drawings. One plays, skips and rewinds past three calls, and one checks both boards after each of many random steps.
+- The last calls and the minute at which each day was lost, by trying every later minute of the four shifts, with the calls made at once and one at a time.
+- All that the page draws, and that each control asks for the right change. Page tests read back the figures, the lists and the drawings. One plays, skips and rewinds past three calls, and one checks both boards after each of many random steps, reloads among them.
 
 ## The code
 
-In site/src, rules/ has the town, the simulation and the search, with no vars or views, and rules/proofs/ has the longer lemmas. display/ turns their answers into words and shapes, and views/ draws those. desk.stet and hindsight.stet have the page's state.
+In site/src, rules/ has the town, the simulation and the search, with no vars or views, and rules/proofs/ has the longer lemmas. display/ turns their answers into words and shapes, and views/ draws those. desk.stet and hindsight.stet have the page's state, and saved/ at the top records the form in which calls are stored.
 
 The page uses Stet's look, icons, tabs, dialog, tooltips, shortcuts, combobox, extra/data_table and extra/zoomable. It leaves out extra/panes, since the two versions are easiest to compare at the same size. It has no toasts, since what a call achieves stays on the screen, and no menus, since every choice fits in view.
