@@ -9,25 +9,24 @@ It's a web page with no server, written in Stet. Stet's pages are experimental, 
     stet prove          # proves the claims
     stet release        # writes the site to site/dist
 
-## Questions for the owner
-
-1. **Should "the day was lost" count a street that's passed on a second time?** It doesn't now. With that, Monday can be saved until at least 12:47 (not 12:43), Tuesday 12:53 (not 12:47) and Wednesday 12:24 (not 12:23). There are too many such plans to try them all, so the minute would become "the latest found".
-2. **Is a street saved if its load never reaches the tip?** It counts as collected once its bins are lifted. So Tuesday's Cheapside is never amber, though its 1,120 kg stays on Cedar overnight. Otherwise Tuesday would have five missed streets.
-3. **Should crews plan further ahead?** They order their streets by driving alone, and don't reckon on a trip to unload or on a lane that will reopen. So, rarely, a red street turns amber again with no news. A crew also waits for a lane where it stands, and doesn't unload meanwhile.
-4. **Should calls outlast the tab, or be undoable?** Closing the tab, **Clear my calls** and replacing a later call are all final. Keeping calls for good would open the wall on the last person's version.
-
 ## Using it
 
 - A shift opens on how it ended. Press **Replay the day**, or drag along the timeline.
 - A street that's set to be missed is **amber** while a neighboring crew has the room and time for it, and **red** once none does. Each truck's strip has its load, its trips to unload, and its projected finish against the tip's closing time.
-- Pick a street, and **hand it over**. Your version plays beside the recorded one, and meets the same troubles. A call replaces any about the same street from that minute on. Your calls outlast a reload, and are kept until the tab is closed. Each tab has its own.
+- Pick a street, and **hand it over**. Your version plays beside the recorded one, and meets the same troubles. A call replaces any about the same street from that minute on. Your calls outlast a reload, and last as long as the tab. Each tab has its own.
+- **Best calls** (or the B key) pauses, and shows the best way to share out the amber streets at this minute, and what waiting would cost. **Make these calls** makes them yours, just as if you had made each by hand. Looking changes no call.
+- **Undo** puts the open shift's calls back as they were before your last change to them, whatever made it. It goes back one step, leaves the clock alone, and doesn't outlast a reload.
 - **Try the rescue** makes the calls that would have saved the whole day, and **Last calls** has the last chance for each street by itself. **Help** lists the keys.
 
-The boards and the feed know only what had been heard by the minute on the clock, and believe an estimate until it's corrected. The timeline, the last calls and the card that says how the day ends use hindsight.
+The boards, the feed and the best calls know only what had been heard by the minute on the clock, and believe an estimate until it's corrected. The timeline, the last calls and the card that says how the day ends use hindsight.
 
 ## The model
 
 A truck holds 10,000 kg, lifts 4 bins a minute, and takes the quickest open route. It starts a street only if all of it will fit aboard and reach the tip's gate by closing, on the lanes that are open now. Once it has set out for a street it keeps to that one, unless news puts it out of reach or the crew is handed another. A crew that's cut off from the tip waits until it closes, and then goes home. A crew that has gone home can be sent out again. It fits each street that it's handed into its round wherever that adds the least driving. A street's neighbors are the crews whose planned rounds come within 15 minutes of it. One has the room and time if it would collect and tip the street, with an extra trip if need be, and miss none of its other streets because of it. If it's set to miss some anyway, its answer says how many, and names no finish.
+
+A street is **collected** once its bins are lifted, even if its load never reaches the tip. So Tuesday's Cheapside is never amber, though its 1,120 kg stays on Cedar overnight.
+
+Crews order their streets by driving alone, and don't reckon on a trip to unload or on a lane that will reopen. So, rarely, a red street turns amber again with no news. A crew waits for a lane where it stands, and doesn't unload meanwhile.
 
 A **late finish** is the minute at which a crew's last load would reach the tip's gate, if it were told at the minute on the clock that the tip would stay open for it. It finishes any street or unloading that it's in, or its drive to the next junction, and goes on by the rules above. It still has to wait for a repair, or for a lane that it needs to reach its streets or the tip, but it stands idle for no other reason. So the finish slips a minute for each minute that the crew really stays at the depot, and it can run past midnight. The strip's words, its finish mark and its dotted line all follow this. After closing the words are "Didn't finish", and the mark and the line go on. A strip ends at 17:00, and a later mark is drawn at its edge.
 
@@ -35,7 +34,19 @@ A strip says "Won't finish" if the truck, or a lane that it needs, is out for th
 
 A crew that's handed a half-done street starts at the nearer end, and goes along all of it in the time that the full bins take.
 
-Each street is judged by itself, so several can be amber when there's no longer time for them all. "The day was lost" is the last minute at which handing over the missed streets, all at once, would have saved every one. On these four shifts, handing them over one at a time in an order of your own does no better, though passing a street on a second time can. A street's last call is the last minute at which handing it over would have saved it and cost no other.
+Each street is judged by itself, so several can be amber when there's no longer time for them all. "The day was lost" is the last minute at which handing over the missed streets, all at once, would have saved every one. It counts only calls made at once. On these four shifts, handing them over one at a time in an order of your own does no better, though passing a street on a second time can win a few minutes. A street's last call is the last minute at which handing it over would have saved it and cost no other.
+
+## The best calls
+
+The advice is about the version that you're working on. It uses only the news and your calls up to the minute on the clock, as if no more would come.
+
+A **plan** hands some amber streets to neighboring crews, each street once, all at this minute, in the order in which the town lists its streets. A crew may both give and take. Every handed street must be collected and tipped. No street that's on course may be lost, and no crew left with more aboard overnight. The **best** plan leaves the fewest streets missed. Among those, its last load, of the crews that take streets, reaches the tip's gate soonest. After that it has the fewest calls, and any other tie goes the same way every time.
+
+A plan's call replaces one that you made about the same street at this minute, as any call does, and the plan allows for that. A street that isn't handed over counts as saved if its own crew then gets to it.
+
+**The cost of waiting** is how many streets the best plan would save at each later minute, with no more news or calls. Each step ends on the minute before the number first falls below it, so a number that comes back later isn't listed. Picking a step moves the clock there, where more news may have come.
+
+With more than twelve amber streets, the plan and the steps are the **best found**, and say so.
 
 ## Its rules
 

@@ -175,7 +175,7 @@ test "Monday isn't called lost while calls made one at a time would still save e
   expect review_of(:hose).rescue?.at == at(12, 43)
 }
 
-// README.md puts this to the owner. The page's words allow for it.
+// The lost minute counts only calls made at once, and the page's words allow for this.
 test "passing a street on a second time can beat the search" {
   calls = [
     Call { at: at(12, 24), street: :tanner_row, crew: :damson },
