@@ -1,5 +1,5 @@
-import test_tabs { css, wait }
-import ./helpers { open_at, open_reviewed }
+import test_tabs { css, role, wait }
+import ./helpers { hand_over, open_at, open_reviewed, scrub_to }
 
 with test_tabs
 
@@ -22,4 +22,24 @@ test "on a phone, picking a street brings the crews' answers into view" {
   wait(1s)
   answers = tab.bounding_box(css(".answers"))
   expect answers.y >= 0.0 and answers.y + answers.height <= tab.bounding_box(css(".transport")).y
+}
+
+test "the strips label noon, clear of the closing time even when that's 13:00" {
+  set_time_limit(120s)
+  tab = open_at(7, 0)
+  tab.click(role(:tab, "Thursday Gale warning"))
+  scrub_to(tab, 7, 0)
+  hand_over(tab, "weir_lane", "Birch")
+  for (minute, closing) in [(14, "14:30"), (15, "13:00")] {
+    scrub_to(tab, 12, minute)
+    expect tab.texts(css("#tried .axis > *")) == ["08:00", "10:00", "12:00", "Tip closes {closing}"]
+    for (width, height) in [(390, 800), (1024, 768), (1366, 768)] {
+      tab.resize(width, height)
+      noon = tab.bounding_box(css("#tried .axis span", text: "12:00"))
+      expect noon.x + noon.width < tab.bounding_box(css("#tried .axis strong")).x
+    }
+  }
+
+  // Noon is 330 minutes along a strip of 630.
+  expect tab.attribute(css("#tried .axis span", text: "12:00"), "style") == "left: 52.38%;"
 }

@@ -10,6 +10,9 @@
 .axis > * { position: absolute; translate: -50%; white-space: nowrap }
 .axis strong { color: var(--text) }
 
+/* An early closing's label starts at its line, to keep clear of noon's. */
+.axis .early { translate: 0 }
+
 .strip {
   grid-column: 1 / -1;
   display: grid;
