@@ -23,7 +23,8 @@ claim never uses Controls.new except [desk.state]
 claim never uses Session.new except [Controls.new]
 claim never uses Session.go_to except [Controls.go_to, Controls.advance]
 claim never uses Session.hand_over except [desk.hand_over]
-claim never uses Session.set_calls except [desk.set_calls]
+claim never uses Session.set_calls except [desk.set_calls, Session.hand_over]
+claim never uses Session.undo except [desk.undo]
 claim never uses Scene.new except [Session.recorded, Session.tried]
 
 view Page() {
@@ -89,6 +90,14 @@ view Tools() {
   }
 
   <div class="tools">
+    <button
+      class="small"
+      data-tip="Undo your last change to this shift's calls"
+      disabled={desk.current.calls_before is none}
+      on.click={desk.undo()}
+    >
+      "Undo"
+    </button>
     <button class="small" disabled={hindsight.found is none} on.click={show(:last_calls)}>
       "Last calls"
     </button>

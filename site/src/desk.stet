@@ -48,6 +48,8 @@ pub fn set_calls(calls: [Call]) { @state.set_calls(calls) }
 
 pub fn take_back(call: Call) { set_calls(@current.calls.filter(other => other != call)) }
 
+pub fn undo() { @state.undo() }
+
 pub fn go_to(minute: Int) { @state.go_to(minute) }
 
 pub fn skip(minutes: Int) { go_to(@current.minute + minutes) }

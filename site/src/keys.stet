@@ -20,6 +20,7 @@ pub fn perform(chosen: Action) {
   // No key makes a call or loses one.
   claim never uses desk.hand_over
   claim never uses desk.set_calls
+  claim never uses desk.undo
 
   match chosen {
     :play_or_pause => desk.play_or_pause()

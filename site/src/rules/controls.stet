@@ -25,10 +25,11 @@ pub type Controls {
   }
   // A replay that stands still is exactly on its minute, however she came to it.
   claim @is_playing or identical(@glide, 0.0)
-  // Playing, skipping, rewinding and changing shift never alter her calls.
-  claim every method except [hand_over, set_calls] {
+  // Playing, skipping, rewinding and changing shift never alter her calls, or what Undo would do.
+  claim every method except [hand_over, set_calls, undo] {
     every shift: Shift {
       @sessions[Int(shift)].calls == (old @sessions)[Int(shift)].calls
+        and @sessions[Int(shift)].calls_before == (old @sessions)[Int(shift)].calls_before
     }
   }
 
@@ -56,6 +57,7 @@ pub fn Controls.open(edit self, shift: Shift) {
 
 pub fn Controls.hand_over(edit self, street: Street, crew: Crew) {
   claim identical(@current().recorded(), old @current().recorded())
+  claim @current().can_go_back_to(old @current())
   claim @current().calls.has(Call { at: old @current().minute, street, crew })
   claim every call in old @current().calls {
     @current().calls.has(call) or (call.street == street and call.at >= @current().minute)
@@ -67,9 +69,17 @@ pub fn Controls.hand_over(edit self, street: Street, crew: Crew) {
 
 pub fn Controls.set_calls(edit self, calls: [Call]) {
   claim identical(@current().recorded(), old @current().recorded())
-  claim @current().calls == calls
+  claim @current().calls == calls and @current().can_go_back_to(old @current())
 
   @sessions[Int(@shift)].set_calls(calls)
+}
+
+pub fn Controls.undo(edit self) {
+  claim identical(@current().recorded(), old @current().recorded())
+  claim @current().calls == (old @current().calls_before else old @current().calls)
+  claim @current().minute == old @current().minute and @is_playing == old @is_playing
+
+  @sessions[Int(@shift)].undo()
 }
 
 pub fn Controls.go_to(edit self, minute: Int) {

@@ -36,6 +36,12 @@ pub Call is Json
 
 pub fn Call.event(self) -> Event { Event { at: @at, news: :handover(@street, @crew) } }
 
+// A call replaces any about the same street from its minute on.
+pub fn with_call(calls: [Call], call: Call) -> List<Call> {
+  kept = calls.filter(other => other.street != call.street or other.at < call.at)
+  (kept + [call]).sorted_by(other => other.at)
+}
+
 pub data Blockage { lane: Lane, until: Int }
 
 pub data Conditions {

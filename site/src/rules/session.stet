@@ -6,10 +6,12 @@ import ./scene { Scene }
 import ./shifts { Shift }
 import ./town { Crew, Street }
 
+// `calls_before` is what Undo would bring back.
 pub type Session {
   pub readonly shift: Shift,
   pub readonly minute: Minute = day_end,
   pub readonly calls: List<Call> = [],
+  pub readonly calls_before: List<Call>? = none,
 }
 
 // A session opens on how the day ended, which is all that she knows at first.
@@ -35,7 +37,7 @@ pub fn Session.go_to(edit self, minute: Int) {
 pub fn Session.hand_over(edit self, street: Street, crew: Crew) {
   claim @shift == old @shift and identical(@recorded(), old @recorded())
   claim @calls.has(Call { at: @minute, street, crew })
-  claim @minute == old @minute
+  claim @minute == old @minute and @can_go_back_to(old self)
 
   // No other call is lost, and none is made up.
   claim every call: Call {
@@ -47,16 +49,27 @@ pub fn Session.hand_over(edit self, street: Street, crew: Crew) {
       }
   }
 
-  now = @minute
-  @calls.retain(call => call.street != street or call.at < now)
-  @calls.push(Call { at: now, street, crew })
-  @calls.sort_by(call => call.at)
+  @set_calls(events.with_call(@calls, Call { at: @minute, street, crew }))
 }
 
 pub fn Session.set_calls(edit self, take calls: List<Call>) {
   claim @shift == old @shift and identical(@recorded(), old @recorded())
+  claim @minute == old @minute and @calls == old calls and @can_go_back_to(old self)
 
-  @calls = calls
+  if calls != @calls { @calls_before = replace(edit @calls, calls) }
+}
+
+// Undo would bring back the calls that she had, unless she still has them. A press that changes
+// nothing doesn't cost her the step before it.
+pub spec fn Session.can_go_back_to(self, earlier: Session) -> Bool {
+  @calls_before == if @calls == earlier.calls { earlier.calls_before } else { some(earlier.calls) }
+}
+
+pub fn Session.undo(edit self) {
+  claim @shift == old @shift and @minute == old @minute and identical(@recorded(), old @recorded())
+  claim @calls == (old @calls_before else old @calls) and @calls_before is none
+
+  if @calls_before.take() is some(calls) { @calls = calls }
 }
 
 // The recorded day looks the same whatever calls are being tried.

@@ -24,3 +24,13 @@ test "making a call earlier replaces the later one, and keeps those about other 
   expect session.tried().world.uncollected().size == 9
   expect session.recorded().world.uncollected().size == 11
 }
+
+test "a press that changes no call doesn't use up the step that Undo goes back" {
+  var session = Session(:hose)
+  session.go_to(at(13, 0))
+  session.hand_over(:weir_lane, :birch)
+  session.hand_over(:weir_lane, :birch)
+  session.set_calls(copy session.calls)
+  session.undo()
+  expect session.calls.is_empty() and session.calls_before is none
+}

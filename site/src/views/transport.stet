@@ -8,6 +8,7 @@ pub view Transport() {
   // Moving the clock never makes a call or loses one.
   claim never uses desk.hand_over
   claim never uses desk.set_calls
+  claim never uses desk.undo
 
   minute = desk.current.minute
 
