@@ -1,5 +1,6 @@
 // Where the supervisor is in a replay, and the calls that she's trying. The calls are kept beside
 // the recorded day, and never in it.
+import ./briefing { Briefing }
 import ./clock { Minute, day_end, day_start }
 import ./events { Call, Event }
 import ./scene { Scene }
@@ -24,6 +25,8 @@ pub fn Session.tried(self) -> Scene { Scene(@tried_day(), @minute) }
 pub fn Session.tried_day(self) -> List<Event> {
   shifts.record(@shift) + @calls.map(call => call.event())
 }
+
+pub fn Session.briefing(self) -> Briefing { Briefing(shifts.record(@shift), @calls, @minute) }
 
 // Playing, skipping and rewinding all come through here.
 pub fn Session.go_to(edit self, minute: Int) {

@@ -1,0 +1,33 @@
+// All that advice may go on: the news and her calls up to one minute. No later one can be put in.
+import ./clock { Minute }
+import ./events { Call, Event }
+import ./replay { replay }
+import ./world { World }
+
+pub type Briefing {
+  pub readonly minute: Minute,
+  pub readonly news: List<Event>,
+  pub readonly calls: List<Call>,
+}
+  claim every event in @news { event.at <= @minute }
+  claim every call in @calls { call.at <= @minute }
+
+pub fn Briefing.new(day: [Event], calls: [Call], minute: Minute) -> Briefing {
+  Briefing {
+    minute,
+    news: day.filter(event => event.at <= minute),
+    calls: calls.filter(call => call.at <= minute),
+  }
+}
+
+pub fn Briefing.world(self) -> World {
+  replay(@news + @calls.map(call => call.event()), @minute).world
+}
+
+// What she'd know once she had made these calls by hand.
+pub fn Briefing.with_calls(self, made: [Call]) -> Briefing {
+  var calls = copy @calls
+  for call in made { calls = events.with_call(calls, call) }
+
+  Briefing(@news, calls, @minute)
+}
