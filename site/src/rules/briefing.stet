@@ -24,6 +24,11 @@ pub fn Briefing.world(self) -> World {
   replay(@news + @calls.map(call => call.event()), @minute).world
 }
 
+// The town once this minute's news is in, but none of this minute's calls.
+pub fn Briefing.world_before_calls(self) -> World {
+  Briefing(@news, @calls.filter(call => call.at < @minute), @minute).world()
+}
+
 // What she'd know once she had made these calls by hand.
 pub fn Briefing.with_calls(self, made: [Call]) -> Briefing {
   var calls = copy @calls

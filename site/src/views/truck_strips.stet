@@ -12,7 +12,10 @@ pub view TruckStrips(scene: Scene) {
       for hour in [8, 10, 12] {
         <span style.left="{strip_scale.percent(hour * 60)}%">{time_text(hour * 60)}</span>
       }
-      <strong class.early={closing < clock.usual_closing} style.left="{strip_scale.percent(closing)}%">
+      <strong
+        class.early={closing < clock.usual_closing}
+        style.left="{strip_scale.percent(closing)}%"
+      >
         "Tip closes {time_text(closing)}"
       </strong>
     </div>
