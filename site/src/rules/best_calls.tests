@@ -196,3 +196,29 @@ test "an amber street is left over if handing it on would do harm" {
   expect amber_streets(known).size == 1 and summary(known) == "0 of 1 by no call"
   expect_no_plan_is_better(known)
 }
+
+const two_more_for_alder: List<Call> = [
+  call_at(7, 45, :lark_rise, :alder),
+  call_at(7, 45, :elm_grove, :alder),
+]
+
+test "with twelve amber streets the plan is certain, and with thirteen it's the best found" {
+  set_time_limit(120s)
+  twelve = best_plan(known_at(:hose, at(12, 10), two_more_for_alder[..1]))
+  expect twelve.amber_count == 12 and is_certain(twelve)
+
+  known = known_at(:hose, at(12, 10), two_more_for_alder)
+  thirteen = best_plan(known)
+  expect thirteen.amber_count == 13 and not is_certain(thirteen) and thirteen.saved.size == 13
+  expect_it_comes_true(known, thirteen)
+}
+
+test "the best found comes true, even if she has handed one crew every street that she can" {
+  set_time_limit(240s)
+  (shift, crew) = each((Shift.hose, Crew.alder), (:bridge, :birch), (:holiday, :damson))
+  streets = Street.all.filter(street => routes.is_neighbor(crew, street))
+  known = known_at(shift, at(9, 0), streets.map(street => call_at(9, 0, street, crew)))
+  best = best_plan(known)
+  expect not is_certain(best) and not best.saved.is_empty()
+  expect_it_comes_true(known, best)
+}

@@ -17,6 +17,7 @@ pub type Plan {
   pub readonly shares: List<Share>,
   pub readonly saved: List<Street>,
   pub readonly left_over: List<Street>,
+  pub readonly amber_count: Int,
   pub readonly closing: Int,
 }
 
@@ -30,7 +31,8 @@ pub fn Plan.at_risk(self) -> Int { @saved.size + @left_over.size }
 pub fn Plan.last_finish(self) -> Int? { @shares.map(share => share.finish).max() }
 
 fn judge(before: World, calls: [Call], after: World) -> Plan? {
-  if not hands_amber_streets_to_neighbors(before, calls) { return none }
+  colors = Forecast(before)
+  if not hands_amber_streets_to_neighbors(before, colors, calls) { return none }
 
   were = Crew.all.map(crew => before.outlook(crew))
   ends = Crew.all.map(crew => after.outlook(crew))
@@ -49,13 +51,13 @@ fn judge(before: World, calls: [Call], after: World) -> Plan? {
   })
 
   saved = at_risk.filter(street => not left_over.has(street))
-  Plan { calls, shares, saved, left_over, closing: before.conditions.closing }
+  amber_count = colors.count(:amber)
+  Plan { calls, shares, saved, left_over, amber_count, closing: before.conditions.closing }
 }
 
 // Each goes once, at this minute. The order is fixed, since it matters to a crew that gives and
 // takes: it plans its round afresh only when it takes.
-fn hands_amber_streets_to_neighbors(world: World, calls: [Call]) -> Bool {
-  colors = Forecast(world)
+fn hands_amber_streets_to_neighbors(world: World, colors: Forecast, calls: [Call]) -> Bool {
   streets = calls.map(call => call.street)
   streets == Street.all.filter(street => streets.has(street)) and calls.all(call => {
     call.at == world.now

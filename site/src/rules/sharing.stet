@@ -35,18 +35,20 @@ data Part {
 type Search {
   start: World,
   her_calls: List<Call>,
+  settled: [Call],
   streets: [Street],
   parts: List<Part>,
-  best_score: Score,
+  best_score: Score = Score { missed: Int.max_value(), last_finish: 0, calls: 0 },
   best: List<Call> = [],
 }
 
-// The streets have to be amber, and in the town's order.
-pub fn best_calls(briefing: Briefing, streets: [Street]) -> List<Call> {
-  var search = Search(briefing, streets)
+// The best plan that differs from this one only in what it does with these amber streets.
+pub fn reshare(briefing: Briefing, plan: [Call], streets: [Street]) -> List<Call> {
+  settled = plan.filter(call => not streets.has(call.street))
+  var search = Search(briefing, settled, streets)
 
   // The largest sets come early, since they're the likeliest to rule out the rest.
-  for handed in reverse 1..(1 << streets.size) {
+  for handed in reverse 0..(1 << streets.size) {
     calls = streets_in(handed, streets).size
     search.share(0, handed, handed, Score { missed: 0, last_finish: 0, calls })
   }
@@ -54,7 +56,7 @@ pub fn best_calls(briefing: Briefing, streets: [Street]) -> List<Call> {
   search.best
 }
 
-fn Search.new(briefing: Briefing, streets: [Street]) -> Search {
+fn Search.new(briefing: Briefing, settled: [Call], streets: [Street]) -> Search {
   (start, world) = (briefing.world_before_calls(), briefing.world())
   her_calls = briefing.calls.filter(call => call.at == briefing.minute)
   var parts = Crew.all.map(crew => Part {
@@ -68,14 +70,7 @@ fn Search.new(briefing: Briefing, streets: [Street]) -> Search {
 
   // What the crews in most trouble would still miss is often enough to rule out a set.
   parts.sort_by(part => -part.as_it_is.left.size)
-  missed = parts.sum(part => part.as_it_is.left.size)
-  Search {
-    start,
-    her_calls,
-    streets,
-    parts,
-    best_score: Score { missed, last_finish: 0, calls: 0 },
-  }
+  Search { start, her_calls, settled, streets, parts }
 }
 
 // Tries each way to share `rest` among the crews from this one on.
@@ -110,45 +105,43 @@ fn Search.share(edit self, index: Int, handed: Streets, rest: Streets, so_far: S
 }
 
 fn Search.calls_as_shared(self) -> List<Call> {
-  @parts
-    .flat_map(part => streets_in(part.taken, @streets).map(street => @call(street, part.crew)))
-    .sorted_by(call => Int(call.street))
+  @with_settled(@parts.flat_map(part => @calls(part.taken, _ => part.crew)))
 }
 
-fn Search.call(self, street: Street, crew: Crew) -> Call { Call { at: @start.now, street, crew } }
+fn Search.calls(self, set: Streets, taker: fn(Street) -> Crew) -> List<Call> {
+  streets_in(set, @streets).map(street => Call { at: @start.now, street, crew: taker(street) })
+}
+
+fn Search.with_settled(self, calls: [Call]) -> List<Call> {
+  (@settled + calls).sorted_by(call => Int(call.street))
+}
 
 fn Search.ending(edit self, index: Int, handed: Streets, taken: Streets) -> Ending? {
   lost = handed & @parts[index].could_lose & ~taken
   id = (lost << @streets.size) | taken
   if @parts[index].endings.get(id) is some(known) { return known }
 
-  ending = @run(@parts[index], streets_in(lost, @streets), streets_in(taken, @streets))
+  crew = @parts[index].crew
+  calls = @calls(taken, _ => crew) + @calls(lost, street => another_neighbor(street, crew))
+  ending = @run(@parts[index], @with_settled(calls))
   @parts[index].endings[id] = ending
   ending
 }
 
-fn Search.run(self, part: Part, lost: [Street], taken: [Street]) -> Ending? {
-  crew = part.crew
+fn Search.run(self, part: Part, calls: [Call]) -> Ending? {
   var trial = copy @start
-  for call in @her_calls {
-    if not (lost.has(call.street) or taken.has(call.street)) { trial.hear(call.event().news) }
-  }
+  kept = @her_calls.filter(hers => calls.all(call => call.street != hers.street))
+  for call in kept + calls { trial.hear(:handover(call.street, call.crew)) }
 
-  for street in @streets {
-    if taken.has(street) { trial.hear(:handover(street, crew)) }
-    if lost.has(street) {
-      trial.hear(:handover(street, another_neighbor(street, crew)))
-    }
-  }
-
-  outlook = trial.outlook(crew)
+  outlook = trial.outlook(part.crew)
+  taken = calls.filter(call => call.crew == part.crew).map(call => call.street)
   if outlook.left.any(street => taken.has(street) or not part.as_it_is.left.has(street)) {
     return none
   }
 
   if outlook.load > (if taken.is_empty() { part.as_it_is.load } else { 0 }) { return none }
-  if taken.is_empty() { return Ending { missed: outlook.left.size, finish: 0 } }
-  Ending { missed: outlook.left.size, finish: outlook.last_at_tip else panic("it tipped a load") }
+  finish = if taken.is_empty() { 0 } else { outlook.last_at_tip else panic("it tipped a load") }
+  Ending { missed: outlook.left.size, finish }
 }
 
 // It makes no difference to a crew who gets the street that it gives up.
