@@ -7,7 +7,7 @@ import ./routes
 import ./shifts { Shift }
 import ./town { Crew }
 
-fn known_at(shift: Shift, minute: Minute, calls: [Call] = []) -> Briefing {
+pub fn known_at(shift: Shift, minute: Minute, calls: [Call] = []) -> Briefing {
   Briefing(shifts.record(shift), calls, minute)
 }
 
@@ -122,7 +122,7 @@ fn with_random_calls(known: Briefing, count: Int, edit rng: Rng) -> Briefing {
 }
 
 // The first of some random minutes that has amber streets, but few enough for the model.
-fn small_problem(day: [events.Event], edit rng: Rng) -> Briefing? {
+pub fn small_problem(day: [events.Event], edit rng: Rng) -> Briefing? {
   for _ in 0..12 {
     minute = at(8, 0) + rng.below(350)
     known = with_random_calls(Briefing(day, [], minute), rng.below(8), edit rng)
@@ -150,7 +150,7 @@ test "in her version of a recorded day, the best plan comes true and no other is
   }
 }
 
-fn call_at(hour: Int, minute: Int, street: Street, crew: Crew) -> Call {
+pub fn call_at(hour: Int, minute: Int, street: Street, crew: Crew) -> Call {
   Call { at: at(hour, minute), street, crew }
 }
 
@@ -197,7 +197,7 @@ test "an amber street is left over if handing it on would do harm" {
   expect_no_plan_is_better(known)
 }
 
-const two_more_for_alder: List<Call> = [
+pub const two_more_for_alder: List<Call> = [
   call_at(7, 45, :lark_rise, :alder),
   call_at(7, 45, :elm_grove, :alder),
 ]

@@ -29,6 +29,9 @@ pub fn Briefing.world_before_calls(self) -> World {
   Briefing(@news, @calls.filter(call => call.at < @minute), @minute).world()
 }
 
+// What she'd know at a later minute, if there were no more news or calls.
+pub fn Briefing.after_waiting(self, minute: Minute) -> Briefing { Briefing(@news, @calls, minute) }
+
 // What she'd know once she had made these calls by hand.
 pub fn Briefing.with_calls(self, made: [Call]) -> Briefing {
   var calls = copy @calls
