@@ -1,6 +1,7 @@
 import widgets/shortcuts
 import widgets/tabs
 import widgets/tooltips
+import ./adviser
 import ./desk
 import ./hindsight
 import ./keys
@@ -8,6 +9,7 @@ import ./rules/controls { Controls }
 import ./rules/scene { Scene }
 import ./rules/session { Session }
 import ./rules/shifts { Shift }
+import ./views/best_calls_card { BestCallsCard }
 import ./views/board { Board }
 import ./views/feed_list { FeedList }
 import ./views/guide { Help, Legend }
@@ -43,6 +45,7 @@ view Page() {
         }
       </main>
       <aside>
+        if adviser.is_open { <BestCallsCard/> }
         if desk.is_trying { <TrialCard/> } else { <VerdictCard/> }
         <StreetPanel/>
         <FeedList
@@ -90,6 +93,7 @@ view Tools() {
   }
 
   <div class="tools">
+    <button class="small" aria-keyshortcuts="b" on.click={adviser.open()}>"Best calls"</button>
     <button
       class="small"
       data-tip="Undo your last change to this shift's calls"

@@ -38,3 +38,13 @@ pub fn open_reviewed(shift: Str) -> BrowserTab {
   expect becomes_true(30s, () => tab.is_visible("Try the rescue"))
   tab
 }
+
+// Waits for the plan, and for its steps if it has any.
+pub fn await_advice(tab: BrowserTab) {
+  expect becomes_true(60s, () => tab.count(css(".best :is(.steps, .reason)")) == 1)
+}
+
+pub fn ask_for_advice(tab: BrowserTab) {
+  tab.click("Best calls")
+  await_advice(tab)
+}

@@ -1,8 +1,9 @@
 import widgets/shortcuts { Command }
+import ./adviser
 import ./desk
 import ./rules/clock
 
-pub type Action = play_or_pause | skip(Int) | go_to(Int) | close_street
+pub type Action = play_or_pause | skip(Int) | go_to(Int) | best_calls | close_street
 
 // Space is left to whichever button has the focus.
 pub live commands: List<Command<Action>> = [
@@ -13,6 +14,7 @@ pub live commands: List<Command<Action>> = [
   Command { id: Action.skip(15), label: "Forward 15 minutes", keys: "shift+right" },
   Command { id: Action.go_to(clock.day_start), label: "Start of the day", keys: "home" },
   Command { id: Action.go_to(clock.day_end), label: "End of the day", keys: "end" },
+  Command { id: Action.best_calls, label: "Best calls", keys: "b" },
   Command { id: Action.close_street, label: "Close the street", keys: "escape" },
 ]
 
@@ -26,6 +28,7 @@ pub fn perform(chosen: Action) {
     :play_or_pause => desk.play_or_pause()
     :skip(minutes) => desk.skip(minutes)
     :go_to(minute) => desk.go_to(minute)
+    :best_calls => adviser.open()
     :close_street => desk.deselect()
   }
 }

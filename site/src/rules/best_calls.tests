@@ -13,6 +13,7 @@ pub fn known_at(shift: Shift, minute: Minute, calls: [Call] = []) -> Briefing {
 
 fn summary(briefing: Briefing) -> Text {
   best = best_plan(briefing)
+  expect_it_comes_true(briefing, best)
   "{best.saved.size} of {best.at_risk()} by {best.last_finish().map(time_text) else "no call"}"
 }
 

@@ -1,7 +1,6 @@
 // Whether some calls make a plan, and what would come of it with no more news. A search proposes
 // the calls, but all that the page says of them is worked out here, from the whole town.
 import ./briefing { Briefing }
-import ./clock
 import ./events { Call }
 import ./forecast { Forecast }
 import ./town { Crew, Street }

@@ -178,3 +178,5 @@ pub fn Road.reversed(self) -> Road { Road { ..self, from: @to, to: @from } }
 pub fn Street.other_end(self, end: Junction) -> Junction {
   if end == @from { @to } else { @from }
 }
+
+pub fn names(streets: [Street]) -> Text { streets.map(street => street.label).join(", ") }

@@ -4,7 +4,7 @@ import ../desk
 import ../rules/clock { time_text }
 import ../rules/events { Call }
 import ../rules/outcome { Outcome }
-import ../rules/town { Street }
+import ../rules/town { names }
 
 // Playing starts a little before the first call, so that she can see the two versions part.
 const run_up_minutes = 10
@@ -61,5 +61,3 @@ fn headline(ending: Outcome) -> Text {
   if ending.missed_now == ending.missed_before { return "Still {ending.missed_now} missed" }
   "{ending.missed_now} missed, not {ending.missed_before}"
 }
-
-fn names(streets: [Street]) -> Text { streets.map(street => street.label).join(", ") }
