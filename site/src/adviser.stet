@@ -27,6 +27,13 @@ pub fn open() {
 
 pub fn close() { @is_open = false }
 
+// The card makes way for the one that says how her version ends.
+pub fn make_the_calls() {
+  found = @best else return
+  desk.make_calls(found.calls)
+  close()
+}
+
 // If no worker can be started, a freeze is better than no answer.
 task advise {
   run while @is_open and not desk.is_playing

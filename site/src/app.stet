@@ -25,7 +25,8 @@ claim never uses Controls.new except [desk.state]
 claim never uses Session.new except [Controls.new]
 claim never uses Session.go_to except [Controls.go_to, Controls.advance]
 claim never uses Session.hand_over except [desk.hand_over]
-claim never uses Session.set_calls except [desk.set_calls, Session.hand_over]
+claim never uses Session.make_calls except [desk.make_calls]
+claim never uses Session.set_calls except [desk.set_calls, Session.hand_over, Session.make_calls]
 claim never uses Session.undo except [desk.undo]
 claim never uses Scene.new except [Session.recorded, Session.tried]
 

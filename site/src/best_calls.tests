@@ -1,5 +1,7 @@
-import test_tabs { BrowserTab, css, open_tab, role, wait }
-import ./helpers { ask_for_advice, await_advice, clock_on, hand_over, open_at, scrub_to }
+import test_tabs { BrowserTab, becomes_true, css, open_tab, role, wait }
+import ./helpers {
+  ask_for_advice, await_advice, board_picture, clock_on, hand_over, open_at, scrub_to,
+}
 
 with test_tabs
 
@@ -120,4 +122,75 @@ fn is_consistent(tab: BrowserTab) -> Bool {
   is_there =
     clock_on(tab) == "13:40" and tab.is_visible("Tip closes 14:30") and tab.count(css(".call")) == 0
   is_there or (headline(tab) != "Saves 3 of 11 at risk" and not steps(tab).starts_with("3 until"))
+}
+
+// The plan can be made while its steps are still being worked out.
+fn await_plan(tab: BrowserTab) {
+  tab.click("Best calls")
+  expect becomes_true(30s, () => tab.is_visible("Make these calls"))
+}
+
+test "making Monday's plan replaces a later call, and Undo takes it all back" {
+  set_time_limit(240s)
+  tab = open_at(13, 30)
+  hand_over(tab, "keep_street", "Cedar")
+  scrub_to(tab, 12, 10)
+  recorded = board_picture(tab, "recorded")
+  await_plan(tab)
+  expect headline(tab) == "Saves 11 of 11 at risk"
+  promised = tab.texts(css(".share .prospect"))
+  expect promised.max() == "Finish 14:04, 26 min to spare"
+  expect tab.texts(css(".call")) == ["13:30 Keep Street → Cedar"]
+
+  tab.click("Make these calls")
+  expect tab.texts(css(".call time")) == List.filled(11, "12:10")
+  expect tab.texts(css(".trial p")) == ["All 11 streets saved"] and tab.count(css(".best")) == 0
+  expect tab.texts(css("#tried .tally :is(.status-amber, .status-red)")) == ["0 amber", "0 red"]
+  expect tab.texts(css("#tried .strip:not(.late) .prospect > *")).chunks(2).map(it => it.join(", "))
+    == promised
+  expect board_picture(tab, "recorded") == recorded
+  expect tab.texts(css("#recorded .tally .status-amber")) == ["11 amber"]
+
+  tab.click("Undo")
+  expect tab.texts(css(".call")) == ["13:30 Keep Street → Cedar"] and clock_on(tab) == "12:10"
+  tab.click("Clear my calls")
+  tab.click("Undo")
+  expect tab.texts(css(".call")) == ["13:30 Keep Street → Cedar"]
+}
+
+test "a plan that's made on a promised repair meets the news that follows" {
+  set_time_limit(120s)
+  tab = open_at(10, 52)
+  await_plan(tab)
+  expect headline(tab) == "Saves 5 of 5 at risk" and last_finish(tab).starts_with("Finish 13:24")
+  tab.click("Make these calls")
+  expect tab.texts(css(".trial .headline")) == ["6 missed, not 11"]
+}
+
+test "a plan adds to her earlier calls" {
+  set_time_limit(120s)
+  tab = open_at(12, 50)
+  await_plan(tab)
+  expect headline(tab) == "Saves 10 of 11 at risk" and last_finish(tab).starts_with("Finish 14:24")
+  tab.click("Close best calls")
+  scrub_to(tab, 12, 10)
+  hand_over(tab, "keep_street", "Cedar")
+  scrub_to(tab, 12, 50)
+  await_plan(tab)
+  expect headline(tab) == "Saves 10 of 10 at risk" and last_finish(tab).starts_with("Finish 14:25")
+  tab.click("Make these calls")
+  expect tab.count(css(".call")) == 11 and tab.texts(css(".trial p")) == ["All 11 streets saved"]
+}
+
+test "with thirteen amber streets, the plan and its steps say that they're the best found" {
+  set_time_limit(240s)
+  tab = open_at(7, 45)
+  hand_over(tab, "lark_rise", "Alder")
+  hand_over(tab, "elm_grove", "Alder")
+  scrub_to(tab, 12, 10)
+  ask_for_advice(tab)
+  expect headline(tab) == "Saves 13 of 13 at risk"
+  expect tab.texts(css(".caveat")).map(words => words.contains("best found")) == [true, true]
+  tab.click("Make these calls")
+  expect tab.count(css(".call")) == 15 and tab.texts(css(".trial p")) == ["All 11 streets saved"]
 }

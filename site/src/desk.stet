@@ -44,6 +44,8 @@ pub fn deselect() { @selected = none }
 
 pub fn hand_over(street: Street, crew: Crew) { @state.hand_over(street, crew) }
 
+pub fn make_calls(calls: [Call]) { @state.make_calls(calls) }
+
 pub fn set_calls(calls: [Call]) { @state.set_calls(calls) }
 
 pub fn take_back(call: Call) { set_calls(@current.calls.filter(other => other != call)) }

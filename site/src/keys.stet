@@ -21,6 +21,7 @@ pub live commands: List<Command<Action>> = [
 pub fn perform(chosen: Action) {
   // No key makes a call or loses one.
   claim never uses desk.hand_over
+  claim never uses desk.make_calls
   claim never uses desk.set_calls
   claim never uses desk.undo
 

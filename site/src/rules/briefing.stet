@@ -34,8 +34,5 @@ pub fn Briefing.after_waiting(self, minute: Minute) -> Briefing { Briefing(@news
 
 // What she'd know once she had made these calls by hand.
 pub fn Briefing.with_calls(self, made: [Call]) -> Briefing {
-  var calls = copy @calls
-  for call in made { calls = events.with_call(calls, call) }
-
-  Briefing(@news, calls, @minute)
+  Briefing(@news, events.with_calls(@calls, made), @minute)
 }

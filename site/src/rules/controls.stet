@@ -26,7 +26,7 @@ pub type Controls {
   // A replay that stands still is exactly on its minute, however she came to it.
   claim @is_playing or identical(@glide, 0.0)
   // Playing, skipping, rewinding and changing shift never alter her calls, or what Undo would do.
-  claim every method except [hand_over, set_calls, undo] {
+  claim every method except [hand_over, make_calls, set_calls, undo] {
     every shift: Shift {
       @sessions[Int(shift)].calls == (old @sessions)[Int(shift)].calls
         and @sessions[Int(shift)].calls_before == (old @sessions)[Int(shift)].calls_before
@@ -65,6 +65,14 @@ pub fn Controls.hand_over(edit self, street: Street, crew: Crew) {
 
   @pause()
   @sessions[Int(@shift)].hand_over(street, crew)
+}
+
+pub fn Controls.make_calls(edit self, made: [Call]) {
+  claim identical(@current().recorded(), old @current().recorded())
+  claim @current().can_go_back_to(old @current())
+
+  @pause()
+  @sessions[Int(@shift)].make_calls(made)
 }
 
 pub fn Controls.set_calls(edit self, calls: [Call]) {

@@ -42,6 +42,13 @@ pub fn with_call(calls: [Call], call: Call) -> List<Call> {
   (kept + [call]).sorted_by(other => other.at)
 }
 
+pub fn with_calls(calls: [Call], made: [Call]) -> List<Call> {
+  var all: List<Call> = calls
+  for call in made { all = with_call(all, call) }
+
+  all
+}
+
 pub data Blockage { lane: Lane, until: Int }
 
 pub data Conditions {

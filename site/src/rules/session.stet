@@ -55,6 +55,15 @@ pub fn Session.hand_over(edit self, street: Street, crew: Crew) {
   @set_calls(events.with_call(@calls, Call { at: @minute, street, crew }))
 }
 
+// This is the same as handing over each street in turn, but it's one step to undo.
+pub fn Session.make_calls(edit self, made: [Call]) {
+  require made.all(call => call.at == @minute)
+  claim @shift == old @shift and identical(@recorded(), old @recorded())
+  claim @minute == old @minute and @can_go_back_to(old self)
+
+  @set_calls(events.with_calls(@calls, made))
+}
+
 pub fn Session.set_calls(edit self, take calls: List<Call>) {
   claim @shift == old @shift and identical(@recorded(), old @recorded())
   claim @minute == old @minute and @calls == old calls and @can_go_back_to(old self)

@@ -34,3 +34,33 @@ test "a press that changes no call doesn't use up the step that Undo goes back" 
   session.undo()
   expect session.calls.is_empty() and session.calls_before is none
 }
+
+// Calls crowd onto a few streets and minutes, so that they often replace one another.
+type Few = keep | archer | friars
+
+fn crowded(picks: [(Few, Crew, Few)]) -> List<Call> {
+  picks.map(((street, crew, minute)) => {
+    Call { at: at(12, 9) + Int(minute), street: Street.all[3 + Int(street)], crew }
+  })
+}
+
+test "making several calls is making each by hand, and comes to what the advice supposed" (
+  earlier: List<(Few, Crew, Few)>,
+  picks: List<(Few, Crew)>,
+) {
+  var by_hand = Session(:hose)
+  for call in crowded(earlier) {
+    by_hand.go_to(call.at)
+    by_hand.hand_over(call.street, call.crew)
+  }
+
+  by_hand.go_to(at(12, 10))
+  made = crowded(picks.map(((street, crew)) => (street, crew, Few.archer)))
+  supposed = by_hand.briefing().with_calls(made)
+  var at_once = copy by_hand
+  at_once.make_calls(made)
+  for call in made { by_hand.hand_over(call.street, call.crew) }
+
+  expect at_once.calls == by_hand.calls and at_once.briefing() == supposed
+  expect at_once.tried().world == supposed.world()
+}

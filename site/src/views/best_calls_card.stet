@@ -10,6 +10,12 @@ import ../rules/town { names }
 import ../rules/waiting { Waiting }
 
 pub view BestCallsCard() {
+  // Looking at advice changes no call.
+  claim never uses desk.hand_over
+  claim never uses desk.make_calls except [adviser.make_the_calls]
+  claim never uses desk.set_calls
+  claim never uses desk.undo
+
   <section id="best-calls" class="best summary panel" aria-label="Advice" tabindex="-1">
     <header>
       <h2 class="eyebrow">"Best calls at {time_text(desk.current.minute)}"</h2>
@@ -52,7 +58,10 @@ view Details(best: Plan) {
   if not best.left_over.is_empty() {
     <p class="left-over">"Left over: {names(best.left_over)}."</p>
   }
-  if not best.calls.is_empty() { <CostOfWaiting/> }
+  if not best.calls.is_empty() {
+    <button class="small primary" on.click={adviser.make_the_calls()}>"Make these calls"</button>
+    <CostOfWaiting/>
+  }
 }
 
 view CostOfWaiting() {

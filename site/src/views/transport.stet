@@ -7,6 +7,7 @@ import ./timeline { Timeline }
 pub view Transport() {
   // Moving the clock never makes a call or loses one.
   claim never uses desk.hand_over
+  claim never uses desk.make_calls
   claim never uses desk.set_calls
   claim never uses desk.undo
 
