@@ -9,9 +9,6 @@ import ./town { Street }
 // With up to this many amber streets, no plan goes untried.
 pub const most_for_certain = 12
 
-// With more, the search shares out this many at a time.
-const handful = 8
-
 pub fn best_plan(briefing: Briefing) -> Plan {
   colors = Forecast(briefing.world())
   amber = Street.all.filter(street => colors.status(street) == :amber)
@@ -30,6 +27,8 @@ pub fn is_certain(best: Plan) -> Bool { best.amber_count <= most_for_certain }
 // Each handful overlaps the last, and can only improve the plan. Going round twice lets the first
 // streets make way for the last.
 fn share_by_handfuls(briefing: Briefing, amber: [Street]) -> List<Call> {
+  // More streets need more handfuls, and longer rounds are slower to plan, so they take fewer each.
+  handful = if amber.size <= 16 { 10 } else { 6 }
   var calls = List<Call>()
   for first in 0..2 * amber.size by handful / 2 {
     streets = List.filled_by(handful, index => amber[(first + index) % amber.size])

@@ -19,10 +19,11 @@ Score is Ordered
 // `finish` is 0 for a crew that takes nothing.
 data Ending { missed: Int, finish: Int }
 
-// `could_lose` has the streets that would leave its round if they were handed over, or never reach
-// it. `as_it_is` is its outlook with no plan. An ending is none if it breaks a rule.
+// `has_had` has the streets that were the crew's before or after her calls at this minute.
+// `as_it_is` is its outlook with no plan. An ending is none if it breaks a rule.
 data Part {
   crew: Crew,
+  has_had: List<Street>,
   could_take: Streets,
   could_lose: Streets,
   as_it_is: Outlook,
@@ -59,13 +60,15 @@ pub fn reshare(briefing: Briefing, plan: [Call], streets: [Street]) -> List<Call
 fn Search.new(briefing: Briefing, settled: [Call], streets: [Street]) -> Search {
   (start, world) = (briefing.world_before_calls(), briefing.world())
   her_calls = briefing.calls.filter(call => call.at == briefing.minute)
-  var parts = Crew.all.map(crew => Part {
-    crew,
-    could_take: set_where(streets, street => world.can_hand_over(street, crew)),
-    could_lose: set_where(streets, street => {
-      start.holder(street) == crew or her_calls.has(Call { at: world.now, street, crew })
-    }),
-    as_it_is: world.outlook(crew),
+  var parts = Crew.all.map(crew => {
+    has_had = start.truck(crew).round + her_calls.filter(it => it.crew == crew).map(it => it.street)
+    Part {
+      crew,
+      could_take: set_where(streets, street => world.can_hand_over(street, crew)),
+      could_lose: set_where(streets, street => has_had.has(street)),
+      has_had,
+      as_it_is: world.outlook(crew),
+    }
   })
 
   // What the crews in most trouble would still miss is often enough to rule out a set.
@@ -131,7 +134,11 @@ fn Search.ending(edit self, index: Int, handed: Streets, taken: Streets) -> Endi
 fn Search.run(self, part: Part, calls: [Call]) -> Ending? {
   var trial = copy @start
   kept = @her_calls.filter(hers => calls.all(call => call.street != hers.street))
-  for call in kept + calls { trial.hear(:handover(call.street, call.crew)) }
+  for call in kept + calls {
+    if call.crew == part.crew or part.has_had.has(call.street) {
+      trial.hear(:handover(call.street, call.crew))
+    }
+  }
 
   outlook = trial.outlook(part.crew)
   taken = calls.filter(call => call.crew == part.crew).map(call => call.street)
