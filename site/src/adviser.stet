@@ -23,6 +23,7 @@ pub fn open() {
   desk.pause()
   @is_open = true
   Window.focus("best-calls")
+  Window.scroll_into_view("best-calls")
 }
 
 pub fn close() { @is_open = false }

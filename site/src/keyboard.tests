@@ -37,3 +37,10 @@ test "Escape closes the help first, and then the street" {
   tab.press("escape")
   expect tab.count(css(".situation")) == 0
 }
+
+test "the help explains the best calls, and lists their key" {
+  tab = open_tab("/")
+  tab.click("Help")
+  expect tab.has_text(role(:dialog), "The cost of waiting.")
+  expect tab.has_text(css(".shortcuts"), "Best calls")
+}

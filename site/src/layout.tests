@@ -1,5 +1,5 @@
 import test_tabs { css, role, wait }
-import ./helpers { hand_over, open_at, open_reviewed, scrub_to }
+import ./helpers { ask_for_advice, hand_over, open_at, open_reviewed, scrub_to }
 
 with test_tabs
 
@@ -42,4 +42,26 @@ test "the strips label noon, clear of the closing time even when that's 13:00" {
 
   // Noon is 330 minutes along a strip of 630.
   expect tab.attribute(css("#tried .axis span", text: "12:00"), "style") == "left: 52.38%;"
+}
+
+test "on a laptop, Monday's whole plan and its first step show beside the map" {
+  set_time_limit(240s)
+  tab = open_at(12, 10)
+  tab.resize(1366, 768)
+  for (hour, minute) in [(12, 10), (13, 19)] {
+    // Picking a street can scroll the column away from the advice.
+    scrub_to(tab, hour, minute)
+    tab.click(css("[data-street=weir_lane] text"))
+    ask_for_advice(tab)
+    column = tab.bounding_box(css("aside"))
+    for part in [".best .headline", ".steps li:first-child", "#recorded .map"] {
+      box = tab.bounding_box(css(part))
+      expect box.y >= column.y and box.y + box.height <= min(column.y + column.height, 768.0)
+    }
+
+    expect not tab.overflows_horizontally(css("aside"))
+  }
+
+  tab.resize(390, 800)
+  expect not tab.overflows_horizontally(css("html"))
 }

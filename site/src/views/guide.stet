@@ -2,6 +2,7 @@
 import widgets/dialog
 import widgets/shortcuts
 import ../keys
+import ../rules/best_calls
 import ../rules/ledger
 import ../rules/routes
 
@@ -30,18 +31,28 @@ pub view Help(on.close) {
         </p>
         <p>
           <b>"Try another call. "</b>
-          "Pause, pick a street and hand it over. Your version plays beside the recorded one and meets the same troubles. The record never changes."
+          "Pause, pick a street and hand it over. Your version plays beside the recorded one and meets the same troubles. The record never changes. Undo goes back one change to a shift's calls, which last as long as the tab."
         </p>
         <p>
           <b>"The crews' rules. "</b>
-          "A truck holds {ledger.capacity_kg.with_commas()} kg, and starts a street only if it can get all of it to the tip by closing. A round finishes when its last load reaches the tip. A neighbor is a crew whose round comes within {routes.neighbor_minutes} minutes of the street."
+          "A truck holds {ledger.capacity_kg.with_commas()} kg, and starts a street only if it can get all of it to the tip by closing. A street is collected once its bins are lifted, and a round finishes when its last load reaches the tip. A neighbor is a crew whose round comes within {routes.neighbor_minutes} minutes of the street."
         </p>
         <p>
           <b>"When the day was lost. "</b>
           "That's the last minute at which handing over all the missed streets at once would have saved every one. They can stay amber after it, since each is judged by itself. Passing a street on a second time can win a few more minutes."
         </p>
       </div>
-      <shortcuts.Sheet commands={keys.commands}/>
+      <div>
+        <p>
+          <b>"Best calls. "</b>
+          "This shares out the amber streets at the minute on the clock, as if no more news or calls would come. The best plan misses the fewest streets, costs none, and then finishes soonest. With more than {best_calls.most_for_certain} amber streets, it's the best found. Make these calls makes them yours."
+        </p>
+        <p>
+          <b>"The cost of waiting. "</b>
+          "Each step says how many could be saved, and until when. Pick one to go there."
+        </p>
+        <shortcuts.Sheet commands={keys.commands}/>
+      </div>
     </div>
   </dialog.Dialog>
 }
