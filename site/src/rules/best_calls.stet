@@ -4,12 +4,16 @@ import ./events { Call }
 import ./forecast { Forecast }
 import ./plan { Plan }
 import ./sharing
+import ./shifts
 import ./town { Street }
 
 // With up to this many amber streets, no plan goes untried.
 pub const most_for_certain = 12
 
 pub fn best_plan(briefing: Briefing) -> Plan {
+  // It can't look up how the day really went.
+  claim never uses shifts.record
+
   colors = Forecast(briefing.world())
   amber = Street.all.filter(street => colors.status(street) == :amber)
   calls = if amber.size <= most_for_certain {

@@ -14,7 +14,8 @@ pub fn known_at(shift: Shift, minute: Minute, calls: [Call] = []) -> Briefing {
 fn summary(briefing: Briefing) -> Text {
   best = best_plan(briefing)
   expect_it_comes_true(briefing, best)
-  "{best.saved.size} of {best.at_risk()} by {best.last_finish().map(time_text) else "no call"}"
+  last_finish = best.shares.map(share => share.finish).max().map(time_text) else "no call"
+  "{best.saved.size} of {best.at_risk()} by {last_finish}"
 }
 
 test "the best plans on the recorded days are the ticket's" {

@@ -13,6 +13,15 @@ pub type Briefing {
   claim every call in @calls { call.at <= @minute }
 
 pub fn Briefing.new(day: [Event], calls: [Call], minute: Minute) -> Briefing {
+  claim result.minute == minute
+  claim every event: Event {
+    result.news.has(event) == (day.has(event) and event.at <= minute)
+  }
+
+  claim every call: Call {
+    result.calls.has(call) == (calls.has(call) and call.at <= minute)
+  }
+
   Briefing {
     minute,
     news: day.filter(event => event.at <= minute),

@@ -43,6 +43,12 @@ pub fn with_call(calls: [Call], call: Call) -> List<Call> {
 }
 
 pub fn with_calls(calls: [Call], made: [Call]) -> List<Call> {
+  claim every call in calls {
+    result.has(call) or any other in made { other.street == call.street and other.at <= call.at }
+  }
+
+  claim every call in result { calls.has(call) or made.has(call) }
+
   var all: List<Call> = calls
   for call in made { all = with_call(all, call) }
 

@@ -61,6 +61,13 @@ pub fn Session.make_calls(edit self, made: [Call]) {
   claim @shift == old @shift and identical(@recorded(), old @recorded())
   claim @minute == old @minute and @can_go_back_to(old self)
 
+  // No other call is lost, and none is made up.
+  claim every call in old @calls {
+    @calls.has(call) or (call.at >= @minute and any other in made { other.street == call.street })
+  }
+
+  claim every call in @calls { (old @calls).has(call) or made.has(call) }
+
   @set_calls(events.with_calls(@calls, made))
 }
 
@@ -103,6 +110,19 @@ pub proof fn calls_leave_the_past_alone(session: Session) {
 
   // So the two days have the same events up to now.
   scene.forecasts_use_only_the_past(session.tried_day(), record, session.minute)
+}
+
+// Advice is worked out from a briefing alone. Her later calls, the step that she could undo and
+// the way that she came to this minute make no difference to it.
+pub proof fn advice_ignores_how_she_got_here(one: Session, other: Session) {
+  require one.shift == other.shift and one.minute == other.minute
+  require identical(
+    one.calls.filter(call => call.at <= one.minute),
+    other.calls.filter(call => call.at <= one.minute),
+  )
+  claim if one.briefing() returns known and other.briefing() returns also_known {
+    identical(known, also_known)
+  }
 }
 
 // A minute looks the same, in both versions, whichever minutes were visited on the way to it.

@@ -4,6 +4,7 @@ import ./briefing { Briefing }
 import ./clock { Minute, day_end }
 import ./events { Call }
 import ./plan { Plan }
+import ./shifts
 
 // `until` is the minute before the number first falls below `saved`.
 pub data Step { saved: Int, until: Minute }
@@ -13,6 +14,8 @@ pub data Waiting { steps: List<Step>, is_certain: Bool }
 
 // `best` is the best plan at the briefing's minute.
 pub fn cost_of_waiting(briefing: Briefing, best: Plan) -> Waiting {
+  claim never uses shifts.record
+
   var waiting = Waiting { steps: [], is_certain: is_certain(best) }
   var saved = best.saved.size, calls = copy best.calls
   for minute in briefing.minute + 1..=day_end {
