@@ -46,7 +46,9 @@ A plan's call replaces one that you made about the same street at this minute, a
 
 **The cost of waiting** is how many streets the best plan would save at each later minute, with no more news or calls. Each step ends on the minute before the number first falls below it, so a number that comes back later isn't listed. Picking a step moves the clock there, where more news may have come.
 
-With more than twelve amber streets, the plan and the steps are the **best found**, and say so.
+With more than twelve amber streets, the plan and the steps are the **best found**, and say so. A search at a step's own minute can then find a different number.
+
+The card follows the clock, the shift and your calls until you close it or make its calls, and shows no advice while the day plays. On the recorded shifts the plan took under half a second, and its steps under two. A version with a dozen amber streets behind Tuesday's closed bridges took 3 seconds, and 50 for the steps. The page stays usable meanwhile.
 
 ## Its rules
 
@@ -61,13 +63,18 @@ These are **proved**, for any events and any calls. They say nothing about a cal
 | Skipping is the same as living through | The town that the boards skip to is the one that the hindsight search reaches a minute at a time. Both match a model in which each crew works alone. | At the town: its trucks, bins, weights and tickets. The feed and the strips' history aren't compared. | replay.stet, solo.stet |
 | A moment looks the same however it was reached | Both versions' scenes depend only on the shift, the minute and your calls. The clock's controls and the keys never alter your calls, and a paused replay is exactly on its minute. | At the page's state. app.stet stops any handler from going around it, but no claim says which scene a view draws. | controls.stet, session.stet |
 | A handover never alters the recorded day | The recorded scene is the shift's record at that minute, whatever calls are being tried. Your version matches it until your first call. | The same. | controls.stet, session.stet |
-| No call is lost | A call is added to yours, and removes only those about the same street from that minute on. | Taking calls back, and keeping them through a reload, are only tested. | controls.stet, session.stet |
+| No call is lost | A call is added to yours, and removes only those about the same street from that minute on. Making a plan removes no others either, and adds none but its own. | That all of a plan's calls are added, taking calls back, and keeping them through a reload, are only tested. | controls.stet, session.stet |
+| Undo goes back one change | Any change to a shift's calls keeps those that it had before, and Undo brings back just those. It moves no clock, and touches no other shift. Neither Undo nor making a plan alters the recorded scene. | At the page's state. | controls.stet, session.stet |
+| Advice uses only events up to its minute | What it goes on has just the news and your calls up to that minute, and is the same however you got there. The searches can't look up a recorded day. | That the card shows only the advice for the clock's minute, shift and calls is only tested. | briefing.stet, session.stet |
+| A plan says what would happen | With no more news, the streets saved and left over are just those that it names. Each crew that it lists reaches the gate at the minute given, and is short by the number given. | It compares the town before the calls with the town after. That the second is the one that **Make these calls** leads to is only tested, as is which crew each street is listed under. | plan.stet |
 | A handover leaves each truck where it stands | Each has the same point and heading on the map, just before and just after. | At one handover. Where the truck goes next isn't covered. | world.stet, ../display/places.stet |
 | Amber, then red | With no more news, just the amber and red streets are missed. One is amber exactly when some neighbor, if handed it, would collect it, tip it and lose none of its own. A crew answers that it has room and time in just those cases. If it names a finish, it would have its whole round tipped, and reach the gate at that minute. | The model shares the crews' choices, the order of a round and the list of neighbors with the code. Each minute is judged by itself, so nothing says that red stays red. The reason and the time that go with a no are only tested. | forecast.stet |
 | A strip doesn't hide a miss | Its count of streets short is right, and a crew that's short never has a finish by closing time. With no more news, a finish in time is the minute at which the crew last starts to unload. | That it then has nothing left to tip is only tested. | forecast.stet |
 | A late finish is as defined above | A crew that won't get everything tipped has a late finish just when the model has one, and at the same minute. In the model the tip stays open, and an idle crew chooses its next job at once. | The model shares the crews' choices and `Conditions.in_overtime` with the code. So that it's never needlessly idle after that is only tested, as is the dotted line. | forecast.stet, solo.stet |
 
 That no event which the hindsight search looks ahead to is a handover is **checked on every call**. No recorded shift has one.
+
+The search's answer is **checked on every call** too, and isn't shown if it fails. That check is proved to pass only calls that hand amber streets to neighbors at this minute, get them collected, leave their takers empty, lose no street that's on course and leave no crew with more aboard overnight.
 
 These are **only tested**, mostly on generated days that are full of trouble:
 
@@ -76,10 +83,12 @@ These are **only tested**, mostly on generated days that are full of trouble:
 - A late finish counts no time in which the crew stands idle when it could be working. A test follows each dotted line, and finds the repair or the blocked lane behind every standstill.
 - The finishes that are in time, and that saving an amber street costs the other crews nothing, by replaying the whole day.
 - The last calls and the minute at which each day was lost, by trying every later minute of the four shifts, with the calls made at once and one at a time.
+- That the best plan is the best, and comes true, by replaying the whole day for every possible plan wherever up to four streets are amber. With more, it's replayed and compared with known answers, mostly Monday's.
+- The cost of waiting, against known answers and a search at every minute.
 - All that the page draws, and that each control asks for the right change. Page tests read back the figures, the lists and the drawings. One plays, skips and rewinds past three calls, and one checks both boards after each of many random steps, reloads among them.
 
 ## The code
 
-In site/src, rules/ has the town, the simulation and the search, with no vars or views, and rules/proofs/ has the longer lemmas. display/ turns their answers into words and shapes, and views/ draws those. desk.stet and hindsight.stet have the page's state, and saved/ at the top records the form in which calls are stored.
+In site/src, rules/ has the town, the simulation and the searches, with no vars or views, and rules/proofs/ has the longer lemmas. display/ turns their answers into words and shapes, and views/ draws those. desk.stet, hindsight.stet and adviser.stet have the page's state, and saved/ at the top records the form in which calls are stored.
 
-The page uses Stet's look, icons, tabs, dialog, tooltips, shortcuts, combobox, extra/data_table and extra/zoomable. It leaves out extra/panes, since the two versions are easiest to compare at the same size. It has no toasts, since what a call achieves stays on the screen, and no menus, since every choice fits in view.
+The page uses Stet's look, icons, tabs, dialog, tooltips, shortcuts, combobox, extra/data_table and extra/zoomable. It leaves out extra/panes, since the two versions are easiest to compare at the same size. It has no toasts, since what a call achieves stays on the screen, and no menus, since every choice fits in view. Undo doesn't use extra/undo, since its one step is a single field that the claims can speak of. A plan isn't a data table, since it has a few lines for each crew and nothing to sort.
