@@ -70,6 +70,11 @@ pub fn Controls.hand_over(edit self, street: Street, crew: Crew) {
 pub fn Controls.make_calls(edit self, made: [Call]) {
   claim identical(@current().recorded(), old @current().recorded())
   claim @current().can_go_back_to(old @current())
+  claim every call in @current().calls { (old @current().calls).has(call) or made.has(call) }
+  claim every call in old @current().calls {
+    @current().calls.has(call)
+      or (call.at >= @current().minute and any other in made { other.street == call.street })
+  }
 
   @pause()
   @sessions[Int(@shift)].make_calls(made)
@@ -85,7 +90,8 @@ pub fn Controls.set_calls(edit self, calls: [Call]) {
 pub fn Controls.undo(edit self) {
   claim identical(@current().recorded(), old @current().recorded())
   claim @current().calls == (old @current().calls_before else old @current().calls)
-  claim @current().minute == old @current().minute and @is_playing == old @is_playing
+  claim @shift == old @shift and @is_playing == old @is_playing
+  claim @current().minute == old @current().minute
 
   @sessions[Int(@shift)].undo()
 }
