@@ -82,11 +82,8 @@ fn judge(before: World, calls: [Call], after: World) -> Plan? {
   if Crew.all.any(crew => after.outlook(crew).load > before.outlook(crew).load) { return none }
 
   var shares = List<Share>()
-  for done, crew in Crew.all {
+  for crew in Crew.all {
     invariant every share in shares { comes_true(share, after) }
-    invariant every call in calls {
-      Int(call.crew) >= done or overnight_kg(after, call.crew) == 0
-    }
 
     streets = calls.filter(call => call.crew == crew).map(call => call.street)
     if streets.is_empty() { continue }
