@@ -48,7 +48,7 @@ A plan's call replaces one that you made about the same street at this minute, a
 
 With more than twelve amber streets, the plan and the steps are the **best found**, and say so. A search at a step's own minute can then find a different number.
 
-The card follows the clock, the shift and your calls until you close it or make its calls, and shows no advice while the day plays. On the recorded shifts the plan took under half a second, and its steps under two. A version with a dozen amber streets behind Tuesday's closed bridges took 3 seconds, and 50 for the steps. The page stays usable meanwhile.
+The card follows the clock, the shift and your calls until you close it or make its calls, and shows no advice while the day plays. At Monday's hardest minutes the plan took under half a second in Chromium, and its steps under two. A version with a dozen amber streets behind Tuesday's closed bridges took 3 seconds, and 50 for the steps. The page stays usable meanwhile.
 
 ## Its rules
 
