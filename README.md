@@ -13,12 +13,18 @@ It's a web page with no server, written in Stet. Stet's pages are experimental, 
 
 - A shift opens on how it ended. Press **Replay the day**, or drag along the timeline.
 - A street that's set to be missed is **amber** while a neighboring crew has the room and time for it, and **red** once none does. Each truck's strip has its load, its trips to unload, and its projected finish against the tip's closing time.
-- Pick a street, and **hand it over**. Your version plays beside the recorded one, and meets the same troubles. A call replaces any about the same street from that minute on. Your calls outlast a reload, and last as long as the tab. Each tab has its own.
+- Pick a street, and **hand it over**. Your version plays beside the recorded one, and meets the same troubles. A call replaces any about the same street from that minute on. Your calls outlast a reload, and last as long as the tab. Each tab has its own. Their list says how many there are, and on a 1920 by 1080 display it shows eleven without scrolling.
 - **Best calls** (or the B key) pauses, and shows the best way to share out the amber streets at this minute, and what waiting would cost. **Make these calls** makes them yours, just as if you had made each by hand. Looking changes no call.
 - **Undo** puts the open shift's calls back as they were before your last change to them, whatever made it. It goes back one step, leaves the clock alone, and doesn't outlast a reload.
 - **Try the rescue** makes the calls that would have saved the whole day, and **Last calls** has the last chance for each street by itself. **Help** lists the keys.
 
 The boards, the feed and the best calls know only what had been heard by the minute on the clock, and believe an estimate until it's corrected. The timeline, the last calls and the card that says how the day ends use hindsight.
+
+## Tonnes and kilograms
+
+The line at the top of each board is in **tonnes**, always to one decimal. Point at it, or reach it with Tab, to see it in exact **kilograms**, for that board and the minute on the clock. Every other weight is in kilograms: the trucks' loads, the feed and its tickets, a street's card, and what your version leaves aboard overnight.
+
+The line adds up in tonnes too, which it wouldn't if each figure were rounded by itself. Collected and tipped go to the nearest tenth, with 50 kg rounding up, and aboard is the difference. So aboard isn't always the nearest tenth, but it's always less than a tenth from the true weight.
 
 ## The model
 
