@@ -1,5 +1,5 @@
 import test_tabs { css, role, wait }
-import ./helpers { board_picture, clock_on, hand_over, open_at, scrub_to }
+import ./helpers { board_picture, clock_on, hand_over, kilograms_on, open_at, scrub_to }
 
 with test_tabs
 
@@ -70,7 +70,7 @@ test "a handover plays beside the recorded day, and leaves that as it was" {
   expect tab.texts(css("#tried .tally li")) == ["43 collected", "0 on course", "0 amber", "10 red"]
 
   // That's 69 bins of 14 kg more than was recorded.
-  expect tab.texts(css("#tried .weights")) == ["47,796 kg collected = 3,598 aboard + 44,198 tipped"]
+  expect kilograms_on(tab, "tried") == "47,796 kg collected = 3,598 aboard + 44,198 tipped"
 
   scrub_to(tab, 13, 29)
   expect board_picture(tab, "tried") == board_picture(tab, "recorded")

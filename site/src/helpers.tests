@@ -1,4 +1,4 @@
-import test_tabs { BrowserTab, becomes_true, css, open_tab, role }
+import test_tabs { BrowserTab, becomes_true, css, open_tab, role, wait }
 import ./rules/clock { at }
 import ./rules/town { Crew }
 
@@ -23,7 +23,20 @@ pub fn board_picture(tab: BrowserTab, id: Str) -> List<Text> {
   words = parts.map(part => tab.texts(css("#{id} {part}")).join(", "))
   trucks =
     Crew.all.filter_map(crew => tab.attribute(css("#{id} .truck.crew-{crew.name}"), "transform"))
-  words + trucks
+  words + trucks + [kilograms_on(tab, id)]
+}
+
+pub fn tonnes_on(tab: BrowserTab, id: Str) -> Text { tab.texts(css("#{id} .rounded")).join("") }
+
+// Points at a board's weights, reads what that shows, and points away again.
+pub fn kilograms_on(tab: BrowserTab, id: Str) -> Text {
+  tab.hover(css("#{id} .rounded"))
+  wait(400ms)
+  line = tab.texts(css(".exact")).join("")
+  expect not line.is_empty()
+  tab.hover(css("h1"))
+  wait(400ms)
+  line
 }
 
 pub fn hand_over(tab: BrowserTab, street: Str, crew: Str) {

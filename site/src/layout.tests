@@ -1,4 +1,4 @@
-import test_tabs { css, role, wait }
+import test_tabs { css, open_tab, role, wait }
 import ./helpers { ask_for_advice, hand_over, open_at, open_reviewed, scrub_to }
 
 with test_tabs
@@ -64,4 +64,17 @@ test "on a laptop, Monday's whole plan and its first step show beside the map" {
 
   tab.resize(390, 800)
   expect not tab.overflows_horizontally(css("html"))
+}
+
+test "the kilograms show on the screen, clear of the tonnes, on a phone and on a wall" {
+  set_time_limit(120s)
+  tab = open_tab("/")
+  for (width, height) in [(390, 800), (1920, 1080)] {
+    tab.resize(width, height)
+    tab.hover(css(".rounded"))
+    wait(1s)
+    (line, card) = (tab.bounding_box(css(".rounded")), tab.bounding_box(css(".exact")))
+    expect card.x >= 0.0 and card.x + card.width <= F64(width)
+    expect card.y >= line.y + line.height and card.y + card.height <= F64(height)
+  }
 }

@@ -1,5 +1,5 @@
 import test_tabs { css, open_tab }
-import ./helpers { hand_over, open_at, scrub_to }
+import ./helpers { hand_over, kilograms_on, open_at, scrub_to }
 
 with test_tabs
 
@@ -25,7 +25,7 @@ test "a street turns amber when the news comes, and red when no neighbor has tim
 // half of Bailey Road's 18, and it runs from x = 180 to x = 70.
 test "the weights add up, and a truck is drawn as far along as it has worked" {
   tab = open_at(6, 45)
-  expect tab.texts(css(".weights")) == ["1,008 kg collected = 1,008 aboard + 0 tipped"]
+  expect kilograms_on(tab, "recorded") == "1,008 kg collected = 1,008 aboard + 0 tipped"
   expect tab.attribute(css(".truck.crew-alder"), "transform") == "translate(125.0 270.0)"
   expect tab.attribute(css("[data-street=bailey_road] .full"), "x2") == "70"
 
@@ -35,7 +35,7 @@ test "the weights add up, and a truck is drawn as far along as it has worked" {
 
   // Alder is stuck with 257 bins aboard, and the other three rounds have 3,088.
   scrub_to(tab, 15, 30)
-  expect tab.texts(css(".weights")) == ["46,830 kg collected = 3,598 aboard + 43,232 tipped"]
+  expect kilograms_on(tab, "recorded") == "46,830 kg collected = 3,598 aboard + 43,232 tipped"
 }
 
 // Keep Street runs from y = 50 to y = 160, and Alder lifted the first 12 of its 81 bins. Cedar

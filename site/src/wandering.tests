@@ -2,7 +2,7 @@
 // boards back after every step.
 import random { Rng }
 import test_tabs { BrowserTab, css, open_tab, role, wait }
-import ./helpers { clock_on, hand_over, scrub_to }
+import ./helpers { clock_on, hand_over, kilograms_on, scrub_to, tonnes_on }
 import ./rules/clock { Minute, day_end, day_start, time_text }
 import ./rules/events { Call, Event }
 import ./rules/forecast { Status }
@@ -22,7 +22,11 @@ fn expect_board(tab: BrowserTab, id: Str, scene: Scene) {
   totals = scene.world.ledger.totals()
   weights = [totals.collected, totals.aboard, totals.tipped].map(kg => kg.with_commas())
   loads = Crew.all.map(crew => "{scene.world.ledger.load(crew).with_commas()} kg")
-  expect tab.texts(css("#{id} .weights b")) == ["{weights[0]} kg", weights[1], weights[2]]
+  (collected, tipped) = ((totals.collected + 50) / 100, (totals.tipped + 50) / 100)
+  tonnes = [collected, collected - tipped, tipped].map(tenths => "{tenths / 10}.{tenths % 10}")
+  expect tonnes_on(tab, id) == "{tonnes[0]} t collected = {tonnes[1]} aboard + {tonnes[2]} tipped"
+  expect kilograms_on(tab, id)
+    == "{weights[0]} kg collected = {weights[1]} aboard + {weights[2]} tipped"
   expect tab.texts(css("#{id} .strip .load")) == loads
   expect tab.texts(css("#{id} .tally b")) == Status.all.map(it => "{scene.forecast.count(it)}")
 }
@@ -71,7 +75,7 @@ fn take_step(tab: BrowserTab, step: Step, edit note: Note, edit rng: Rng) {
 }
 
 test "whatever she does, the boards show just the record, the minute and her calls" {
-  set_time_limit(240s)
+  set_time_limit(480s)
   var rng = random.new(each(1, 2, 3))
   var steps = Step.all[..] + Step.all + [Step.call, :call, :call, :scrub, :scrub, :change_shift]
   rng.shuffle(edit steps)

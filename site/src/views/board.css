@@ -38,6 +38,8 @@ b { color: var(--text); font-weight: 600 }
 }
 
 .weights { margin: 0 0 0 auto; color: var(--dim) }
+.weights :global(.exact) { --popover-width: auto }
+.weights :global(.exact > *) { padding: 6px 10px; background: var(--raised); color: var(--dim) }
 
 .body { display: grid; grid-template: minmax(0, 1fr) auto / minmax(0, 1fr) }
 

@@ -1,4 +1,7 @@
 // One version of the day: its figures, its map and its trucks.
+import widgets/floating
+import widgets/tooltips
+import ../display/weights
 import ../rules/forecast { Status }
 import ../rules/scene { Scene }
 import ./town_map { TownMap }
@@ -29,12 +32,32 @@ view Count(scene: Scene, status: Status, label: Str) {
   <li class="status-{status.name}" class.zero={count == 0}><b>"{count}"</b>" {label}"</li>
 }
 
+// The kilograms are in a hover card, since a tooltip would keep its first figures as the day plays.
 view Weights(scene: Scene) {
-  totals = scene.world.ledger.totals()
+  kg = scene.world.ledger.totals()
+  tonnes = weights.in_tonnes(kg)
 
-  <p class="weights">
-    <b>"{totals.collected.with_commas()} kg"</b>" collected = "
-    <b>{totals.aboard.with_commas()}</b>" aboard + "
-    <b>{totals.tipped.with_commas()}</b>" tipped"
-  </p>
+  <div class="weights">
+    <tooltips.HoverCard
+      popup_label="In kilograms"
+      popup_class="exact"
+      placement={floating.Placement { align: :center }}
+      delay={300ms}
+    >
+      view label() {
+        <span class="rounded" tabindex="0">
+          <Sum collected="{tonnes.collected} t" aboard="{tonnes.aboard}" tipped="{tonnes.tipped}"/>
+        </span>
+      }
+      <Sum
+        collected="{kg.collected.with_commas()} kg"
+        aboard={kg.aboard.with_commas()}
+        tipped={kg.tipped.with_commas()}
+      />
+    </tooltips.HoverCard>
+  </div>
+}
+
+view Sum(collected: Str, aboard: Str, tipped: Str) {
+  <b>{collected}</b>" collected = "<b>{aboard}</b>" aboard + "<b>{tipped}</b>" tipped"
 }
