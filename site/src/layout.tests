@@ -1,5 +1,5 @@
-import test_tabs { css, open_tab, role, wait }
-import ./helpers { ask_for_advice, hand_over, open_at, open_reviewed, scrub_to }
+import test_tabs { BrowserTab, css, open_tab, role, wait }
+import ./helpers { ask_for_advice, hand_over, open_at, open_reviewed, scrub_to, tonnes_on }
 
 with test_tabs
 
@@ -77,4 +77,36 @@ test "the kilograms show on the screen, clear of the tonnes, on a phone and on a
     expect card.x >= 0.0 and card.x + card.width <= F64(width)
     expect card.y >= line.y + line.height and card.y + card.height <= F64(height)
   }
+}
+
+fn expect_within(tab: BrowserTab, target: Str, container: Str) {
+  (inner, outer) = (tab.bounding_box(target), tab.bounding_box(css(container)))
+  expect inner.y >= outer.y and inner.y + inner.height <= outer.y + outer.height
+}
+
+test "Monday's eleven calls all show on a wall, and their count and buttons on a laptop" {
+  set_time_limit(240s)
+  tab = open_at(12, 10)
+  tab.resize(1920, 1080)
+  ask_for_advice(tab)
+  tab.click("Make these calls")
+  expect tab.texts(css(".call-count")) == ["11 calls"] and tab.count(css(".call")) == 11
+
+  // A browser's own bars can leave only 920 of the display's 1,080.
+  for (width, height) in [(1920, 1080), (1920, 920), (1366, 768)] {
+    tab.resize(width, height)
+    column = tab.bounding_box(css("aside"))
+    expect column.y >= 0.0 and column.y + column.height <= F64(height)
+    for part in [css(".call-count"), css(".calls"), "Play both", "Clear my calls"] {
+      expect_within(tab, part, "aside")
+    }
+
+    if width == 1920 {
+      expect_within(tab, css(".calls li:first-child"), ".calls")
+      expect_within(tab, css(".calls li:last-child"), ".calls")
+    }
+  }
+
+  scrub_to(tab, 15, 30)
+  expect tonnes_on(tab, "tried") == "58.1 t collected = 3.6 aboard + 54.5 tipped"
 }

@@ -14,6 +14,20 @@ test "a call that's a minute too late saves nothing, and making it earlier repla
   expect tab.texts(css(".call")) == ["13:34 Keep Street → Cedar"]
 }
 
+test "her list counts the open shift's calls, whatever the minute" {
+  set_time_limit(120s)
+  tab = open_at(12, 10)
+  hand_over(tab, "keep_street", "Cedar")
+  expect tab.texts(css(".call-count")) == ["1 call"]
+  hand_over(tab, "weir_lane", "Birch")
+  scrub_to(tab, 7, 0)
+  expect tab.texts(css(".call-count")) == ["2 calls"]
+  tab.click("Take back Keep Street at 12:10")
+  expect tab.texts(css(".call-count")) == ["1 call"]
+  tab.click(role(:tab, "Tuesday Bridge strike"))
+  expect tab.count(css(".call-count")) == 0
+}
+
 test "a bad call is shown with what it costs" {
   tab = open_at(8, 0)
   hand_over(tab, "silver_street", "Alder")

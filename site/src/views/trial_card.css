@@ -1,6 +1,7 @@
 .trial { border-color: #56718f }
 .clean, .saved { color: var(--good) }
 .cost { color: var(--red) }
+.call-count { margin: 0 0 -2px; font-size: 13px }
 
 .calls {
   max-height: max(84px, 14vh);
@@ -10,6 +11,11 @@
   overflow-y: auto;
   scrollbar-width: thin;
   border-block: 1px solid var(--line);
+}
+
+/* A wall display has room for Monday's eleven calls. Half of a twelfth shows that there are more. */
+@media (height >= 900px) {
+  .calls { max-height: max(11.5 * 24px, 14vh) }
 }
 
 .calls li { display: grid; grid-template-columns: 1fr auto; margin: 0 }

@@ -28,6 +28,7 @@ pub view TrialCard() {
         "Leaves {@outcome.extra_untipped_kg.with_commas()} kg more aboard overnight."
       </p>
     }
+    <h3 class="call-count">{desk.current.calls.size.with_noun("call")}</h3>
     <ul class="calls" tabindex="-1">
       for call in desk.current.calls key "{call.at} {call.street.name}" {
         <CallRow call={call} is_idle={@outcome.idle_calls.has(call)}/>
