@@ -74,3 +74,10 @@ test "the kilograms follow the clock while they show, whether she steps or plays
   expect clock_on(tab) == "06:43" and cards(tab) == ["784 kg collected = 784 aboard + 0 tipped"]
   expect tonnes_on(tab, "recorded") == "0.8 t collected = 0.8 aboard + 0.0 tipped"
 }
+
+test "the help says which unit is used where" {
+  tab = open_tab("/")
+  tab.click("Help")
+  expect tab.has_text(role(:dialog), "The line at the top of each board is in tonnes")
+  expect tab.has_text(role(:dialog), "Every other weight is in kilograms.")
+}

@@ -41,6 +41,10 @@ pub view Help(on.close) {
           <b>"When the day was lost. "</b>
           "That's the last minute at which handing over all the missed streets at once would have saved every one. They can stay amber after it, since each is judged by itself. Passing a street on a second time can win a few more minutes."
         </p>
+        <p>
+          <b>"Tonnes and kilograms. "</b>
+          "The line at the top of each board is in tonnes, rounded so that it adds up. Point at it, or reach it with Tab, for the exact kilograms. Every other weight is in kilograms."
+        </p>
       </div>
       <div>
         <p>
