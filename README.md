@@ -22,7 +22,7 @@ The boards, the feed and the best calls know only what had been heard by the min
 
 ## Tonnes and kilograms
 
-The line at the top of each board is in **tonnes**, always to one decimal. Point at it, or reach it with Tab, to see it in exact **kilograms**, for that board and the minute on the clock. Every other weight is in kilograms: the trucks' loads, the feed and its tickets, a street's card, and what your version leaves aboard overnight.
+The line at the top of each board is in **tonnes**, always to one decimal. Point at it, or reach it with Tab, to see it in exact **kilograms**, for that board and the minute on the clock. They follow the clock as the day plays. If you're only pointing, a key hides them until you point again. Every other weight is in kilograms: the trucks' loads, the feed and its tickets, a street's card, and what your version leaves aboard overnight.
 
 The line adds up in tonnes too, which it wouldn't if each figure were rounded by itself. Collected and tipped go to the nearest tenth, with 50 kg rounding up, and aboard is the difference. So aboard isn't always the nearest tenth, but it's always less than a tenth from the true weight.
 
@@ -63,6 +63,7 @@ These are **proved**, for any events and any calls. They say nothing about a cal
 | Rule | What's proved | Where the proof stops | In site/src/rules |
 |-|-|-|-|
 | Weight collected equals weight aboard plus weight tipped | The three are counted separately, and always balance. No news or handover moves any weight. | At the three numbers. | ledger.stet, world.stet |
+| The line in tonnes is close, and adds up | Each figure is less than a tenth of a tonne from the true weight, and collected and tipped are the nearest tenths. Collected equals aboard plus tipped. Empty trucks come to 0.0, and a load is never below that. | At the three rounded numbers. How they're written, and that they and the kilograms are those of the board and the minute, is only tested. | ../display/weights.stet |
 | No truck is overloaded | Every lift fits aboard, so the check on each one never fails. | | ledger.stet, world.stet |
 | No street is lost or shared | Each uncollected street is on exactly one round, and a collected one is on none. A handover moves just its own street, and no other news moves any. | The order of a round isn't covered. | world.stet |
 | Forecasts use only events up to then | Two days that have the same events up to a minute have the same trucks, street colors and projections at that minute. | At the scene that a board is given. | scene.stet |
@@ -97,4 +98,4 @@ These are **only tested**, mostly on generated days that are full of trouble:
 
 In site/src, rules/ has the town, the simulation and the searches, with no vars or views, and rules/proofs/ has the longer lemmas. display/ turns their answers into words and shapes, and views/ draws those. desk.stet, hindsight.stet and adviser.stet have the page's state, and saved/ at the top records the form in which calls are stored.
 
-The page uses Stet's look, icons, tabs, dialog, tooltips, shortcuts, combobox, extra/data_table and extra/zoomable. It leaves out extra/panes, since the two versions are easiest to compare at the same size. It has no toasts, since what a call achieves stays on the screen, and no menus, since every choice fits in view. Undo doesn't use extra/undo, since its one step is a single field that the claims can speak of. A plan isn't a data table, since it has a few lines for each crew and nothing to sort.
+The page uses Stet's look, icons, tabs, dialog, tooltips, shortcuts, combobox, extra/data_table and extra/zoomable. It leaves out extra/panes, since the two versions are easiest to compare at the same size. It has no toasts, since what a call achieves stays on the screen, and no menus, since every choice fits in view. Undo doesn't use extra/undo, since its one step is a single field that the claims can speak of. A board's kilograms are in the tooltips' hover card, since a plain tooltip keeps its first words while the day plays. A plan isn't a data table, since it has a few lines for each crew and nothing to sort.

@@ -24,6 +24,13 @@ test "the first bins show as tenths, and 4,550 kg rounds up" {
   expect kilograms_on(tab, "recorded") == "4,550 kg collected = 4,550 aboard + 0 tipped"
 }
 
+// Rounded one by one, these would read 33.3 = 5.4 + 27.8.
+test "the line adds up at a minute when the nearest tenths don't" {
+  tab = open_at(10, 40)
+  expect kilograms_on(tab, "recorded") == "33,250 kg collected = 5,446 aboard + 27,804 tipped"
+  expect tonnes_on(tab, "recorded") == "33.3 t collected = 5.5 aboard + 27.8 tipped"
+}
+
 test "Tab reaches the line and shows its kilograms, and each shift has its own weights" {
   set_time_limit(120s)
   tab = open_tab("/")
