@@ -58,39 +58,44 @@ The card follows the clock, the shift and your calls until you close it or make 
 
 ## Its rules
 
-These are **proved**, for any events and any calls. They say nothing about a calculation that panics, and that none does is only tested.
+The rules in this table are **proved**, for any events and any calls. Three limits apply to them all:
+
+- **The proofs stop short of the screen.** They cover the figures and the state behind the page. That the page draws them rightly, for the board, shift and minute that you're looking at, is only tested.
+- **They take the crews' choices as given.** "Would" means with no more news, in a plain simulation that runs each crew a minute at a time. It uses the page's own code for routes, neighbors, the order of a round and each next job. So a forecast is proved to match what the crews would do, and not to be the best that they could do.
+- **They say nothing of a calculation that crashes.** That none does is only tested.
 
 | Rule | What's proved | Where the proof stops | In site/src/rules |
 |-|-|-|-|
-| Weight collected equals weight aboard plus weight tipped | The three are counted separately, and always balance. No news or handover moves any weight. | At the three numbers. | ledger.stet, world.stet |
-| The line in tonnes is close, and adds up | Each figure is less than a tenth of a tonne from the true weight, and collected and tipped are the nearest tenths. Collected equals aboard plus tipped. Empty trucks come to 0.0, and a load is never below that. | At the three rounded numbers. How they're written, and that they and the kilograms are those of the board and the minute, is only tested. | ../display/weights.stet |
-| No truck is overloaded | Every lift fits aboard, so the check on each one never fails. | | ledger.stet, world.stet |
+| Weight collected equals weight aboard plus weight tipped | The three are counted separately, and always balance. No news or handover moves any weight. | | ledger.stet, world.stet |
+| The line in tonnes is close, and adds up | Each figure is less than a tenth of a tonne from the true weight, and collected and tipped are the nearest tenths. Collected equals aboard plus tipped. Aboard is never negative, and is 0.0 when the trucks are empty. | | ../display/weights.stet |
+| No truck is overloaded | No load is ever over 10,000 kg. | | ledger.stet, world.stet |
 | No street is lost or shared | Each uncollected street is on exactly one round, and a collected one is on none. A handover moves just its own street, and no other news moves any. | The order of a round isn't covered. | world.stet |
-| Forecasts use only events up to then | Two days that have the same events up to a minute have the same trucks, street colors and projections at that minute. | At the scene that a board is given. | scene.stet |
-| Skipping is the same as living through | The town that the boards skip to is the one that the hindsight search reaches a minute at a time. Both match a model in which each crew works alone. | At the town: its trucks, bins, weights and tickets. The feed and the strips' history aren't compared. | replay.stet, solo.stet |
-| A moment looks the same however it was reached | Both versions' scenes depend only on the shift, the minute and your calls. The clock's controls and the keys never alter your calls, and a paused replay is exactly on its minute. | At the page's state. app.stet stops any handler from going around it, but no claim says which scene a view draws. | controls.stet, session.stet |
-| A handover never alters the recorded day | The recorded scene is the shift's record at that minute, whatever calls are being tried. Your version matches it until your first call. | The same. | controls.stet, session.stet |
-| No call is lost | A call is added to yours, and removes only those about the same street from that minute on. Making a plan removes no others either, and adds none but its own. | That all of a plan's calls are added, taking calls back, and keeping them through a reload, are only tested. | controls.stet, session.stet |
-| Undo goes back one change | Any change to a shift's calls keeps those that it had before, and Undo brings back just those. It moves no clock, and touches no other shift. Neither Undo nor making a plan alters the recorded scene. | At the page's state. | controls.stet, session.stet |
-| Advice uses only events up to its minute | What it goes on has just the news and your calls up to that minute, and is the same however you got there. The searches can't look up a recorded day. | That the card shows only the advice for the clock's minute, shift and calls is only tested. | briefing.stet, session.stet |
-| A plan says what would happen | With no more news, the streets saved and left over are just those that it names. Each crew that it lists reaches the gate at the minute given, and is short by the number given. | It compares the town before the calls with the town after. That the second is the one that **Make these calls** leads to is only tested, as is which crew each street is listed under. | plan.stet |
-| A handover leaves each truck where it stands | Each has the same point and heading on the map, just before and just after. | At one handover. Where the truck goes next isn't covered. | world.stet, ../display/places.stet |
-| Amber, then red | With no more news, just the amber and red streets are missed. One is amber exactly when some neighbor, if handed it, would collect it, tip it and lose none of its own. A crew answers that it has room and time in just those cases. If it names a finish, it would have its whole round tipped, and reach the gate at that minute. | The model shares the crews' choices, the order of a round and the list of neighbors with the code. Each minute is judged by itself, so nothing says that red stays red. The reason and the time that go with a no are only tested. | forecast.stet |
-| A strip doesn't hide a miss | Its count of streets short is right, and a crew that's short never has a finish by closing time. With no more news, a finish in time is the minute at which the crew last starts to unload. | That it then has nothing left to tip is only tested. | forecast.stet |
-| A late finish is as defined above | A crew that won't get everything tipped has a late finish just when the model has one, and at the same minute. In the model the tip stays open, and an idle crew chooses its next job at once. | The model shares the crews' choices and `Conditions.in_overtime` with the code. So that it's never needlessly idle after that is only tested, as is the dotted line. | forecast.stet, solo.stet |
+| Forecasts use only events up to then | Two days that have the same events up to a minute have the same trucks, street colors and projected finishes at that minute. | | scene.stet |
+| Skipping is the same as living through | Skipping to a minute gives the same trucks, bins, weights and tickets as going through every minute before it. | The feed and the strips' history aren't covered. | replay.stet, solo.stet |
+| A moment looks the same however it was reached | Both boards depend only on the shift, the minute and your calls. The clock's controls and the shortcut keys never alter your calls, and a paused replay is exactly on its minute. | | controls.stet, session.stet |
+| A handover never alters the recorded day | The recorded board is the shift's record at that minute, whatever you call or undo. Your version matches it until your first call. | | controls.stet, session.stet |
+| No call is lost | A new call joins yours, and replaces only those about the same street from that minute on. **Make these calls** replaces no more than that, and adds only the plan's. | That it adds all of the plan's is only tested, as are taking a call back and keeping calls through a reload. | controls.stet, session.stet |
+| Undo goes back one change | Undo brings back just the calls that the shift had before your last change. It moves no clock, and touches no other shift. | | controls.stet, session.stet |
+| Advice uses only events up to its minute | Best calls and the cost of waiting go on just the news and your calls up to that minute, however you got there. They can't look up the recorded day. | That the card never shows advice for another minute, shift or set of calls is only tested. | briefing.stet, session.stet |
+| A plan says what would happen | The streets that would be saved and left over are just those that it names. Each crew that it lists would reach the tip's gate at the minute given, and be short by the number given. | That **Make these calls** leads to the same version that the plan was judged on is only tested, as is which crew each street is listed under. | plan.stet |
+| A handover leaves each truck where it stands | Each has the same point and heading on the map, just before and just after. | Where it goes next isn't covered. | world.stet, ../display/places.stet |
+| Amber, then red | Just the amber and red streets would be missed. One is amber exactly when some neighbor, if handed it, would collect it, tip it and lose none of its own. A crew says that it has room and time in just those cases. If it names a finish too, its last load would reach the gate then, with its whole round done. | A red street can turn amber again, and a better order of the neighbor's round might have saved it (see REVIEWS.md). The reason and the time that a crew gives with a no are only tested. | forecast.stet |
+| A strip doesn't hide a miss | Its count of streets short is right, and a crew that's short never has a finish by closing time. A finish in time is the last minute at which the crew would arrive at the tip to unload. | That it then has nothing left to tip is only tested. | forecast.stet |
+| A late finish is as defined above | For a crew that won't get everything tipped, it's when the last load would reach the gate, if the crew were told now that the tip would stay open. The crew has one whenever that's after closing. | That the crew is never needlessly idle meanwhile is only tested. So is the dotted line, and that a truck or lane that's out for the day stays out. | forecast.stet, solo.stet |
 
-That no event which the hindsight search looks ahead to is a handover is **checked on every call**. No recorded shift has one.
+**A plan from Best calls does no harm.** That's **checked on every call** to its search, and a plan that fails isn't shown. The check is proved to pass only plans that hand amber streets to neighbors at this minute, get them collected and tipped, lose no street that's on course, and leave no crew with more aboard overnight.
 
-The search's answer is **checked on every call** too, and isn't shown if it fails. That check is proved to pass only calls that hand amber streets to neighbors at this minute, get them collected, leave their takers empty, lose no street that's on course and leave no crew with more aboard overnight.
+**Nothing is proved of "the day was lost", the rescue or the last calls.** Their search needs a record with no handovers in it, which is checked on every call, and true of all four shifts.
 
 These are **only tested**, mostly on generated days that are full of trouble:
 
 - The crews' choices. With no more news, a crew that sets out for a street collects it and tips its load. It starts each job where it stands, enters no blocked lane, and is never idle when thinking again would find it something to do.
-- The routes and the neighbors, against a slow model, and a handed street's place in a round, by driving out every other.
-- A late finish counts no time in which the crew stands idle when it could be working. A test follows each dotted line, and finds the repair or the blocked lane behind every standstill.
-- The finishes that are in time, and that saving an amber street costs the other crews nothing, by replaying the whole day.
+- The routes and the neighbors, against a slower way of finding them.
+- That a crew's first handed street goes in the best place in its round, by trying every other place. This isn't tested for a crew that's handed several, and can fail there.
+- That a late finish counts no time in which the crew could be working. A test follows each dotted line, and finds the repair or the blocked lane behind every standstill.
+- The finishes that are in time, and that some handover saves an amber street without costing another, by replaying the whole day.
 - The last calls and the minute at which each day was lost, by trying every later minute of the four shifts, with the calls made at once and one at a time.
-- That the best plan is the best, and comes true, by replaying the whole day for every possible plan wherever up to four streets are amber. With more, it's replayed and compared with known answers, mostly Monday's.
+- That Best calls finds the best plan, and that it comes true, by replaying the whole day for every possible plan wherever up to four streets are amber. With more, its plan is replayed and compared with known answers, mostly Monday's.
 - The cost of waiting, against known answers and a search at every minute.
 - All that the page draws, and that each control asks for the right change. Page tests read back the figures, the lists and the drawings. One plays, skips and rewinds past three calls, and one checks both boards after each of many random steps, reloads among them.
 
