@@ -1,0 +1,55 @@
+// What a crew answers, and how the day ends, when it has several streets to put in order.
+import test_tabs { BrowserTab, css }
+import ./helpers { hand_over, open_at, scrub_to }
+
+with test_tabs
+
+fn answer_for(tab: BrowserTab, street: Str, crew: Str) -> Text {
+  tab.click(css("#recorded [data-street={street}] text"))
+  tab.texts(css(".answers .crew-{crew} p")).join("")
+}
+
+fn ending_on(tab: BrowserTab) -> Text { tab.texts(css(".trial .headline")).join("") }
+
+test "Keep Street stays amber while Cedar could do it between its other two streets" {
+  set_time_limit(120s)
+  tab = open_at(12, 35)
+  hand_over(tab, "archer_row", "Cedar")
+  hand_over(tab, "weir_lane", "Cedar")
+  for minute in 43..=51 {
+    scrub_to(tab, 12, minute)
+    expect answer_for(tab, "keep_street", "cedar")
+      == "Cedar Has room and time. Would finish 14:24, 6 min to spare."
+    expect tab.count(css("#tried [data-street=keep_street].status-amber")) == 1
+  }
+
+  scrub_to(tab, 12, 44)
+  tab.click("Hand over to Cedar")
+  expect ending_on(tab) == "8 missed, not 11"
+}
+
+test "Cedar has time for three streets at 12:54, whichever it's handed first" {
+  set_time_limit(240s)
+  streets = ["archer_row", "keep_street", "well_street"]
+  (first, second, third) = each((0, 1, 2), (0, 2, 1), (1, 0, 2), (1, 2, 0), (2, 0, 1), (2, 1, 0))
+  tab = open_at(12, 54)
+  hand_over(tab, streets[first], "Cedar")
+  hand_over(tab, streets[second], "Cedar")
+  expect answer_for(tab, streets[third], "cedar")
+    == "Cedar Has room and time. Would finish 14:26, 4 min to spare."
+  tab.click("Hand over to Cedar")
+  expect ending_on(tab) == "8 missed, not 11"
+}
+
+test "Birch has time for a fifth street at 12:10" {
+  set_time_limit(120s)
+  tab = open_at(12, 10)
+  for street in ["friars_walk", "abbey_road", "tower_hill", "falcon_way"] {
+    hand_over(tab, street, "Birch")
+  }
+
+  expect answer_for(tab, "chapel_row", "birch")
+    == "Birch Has room and time. Would finish 14:22, 8 min to spare."
+  tab.click("Hand over to Birch")
+  expect ending_on(tab) == "6 missed, not 11"
+}
