@@ -1,3 +1,4 @@
+import random { Rng }
 import ./clock { Minute, at, day_end }
 import ./days { troubled_days }
 import ./replay { every_minute, replay }
@@ -109,6 +110,84 @@ test "a crew would finish no sooner with a handed street anywhere else in its ro
     for place in 0..=own.size {
       expect chosen <= finish_with(handed, crew, own[..place] + [street] + own[place..])
     }
+  }
+}
+
+// Every order that keeps the own streets in theirs. Those with an own street sooner come first.
+fn allowed_orders(own: [Street], handed: [Street]) -> List<List<Street>> {
+  if handed.is_empty() { return [own] }
+  var orders = List<List<Street>>()
+  if own.first() is some(next) {
+    orders += allowed_orders(own[1..], handed).map(rest => [next] + rest)
+  }
+
+  for next in handed {
+    orders += allowed_orders(own, handed.filter(other => other != next)).map(rest => [next] + rest)
+  }
+
+  orders
+}
+
+// This drives out each order that the rule allows. Of the quickest, the crew must have the first.
+fn expect_no_order_is_quicker(world: World, crew: Crew) {
+  truck = world.truck(crew)
+  lifting = truck.round.filter(it => truck.stint.job is :lifting(street, _, _) and street == it)
+  ahead = truck.round.filter(street => not lifting.has(street))
+  own = Street.all.filter(street => ahead.has(street) and street.crew == crew)
+  handed = Street.all.filter(street => ahead.has(street) and street.crew != crew)
+  orders = allowed_orders(own, handed)
+  finishes = orders.map(order => finish_with(world, crew, lifting + order))
+  quickest = finishes.min() else panic("there's always an order")
+  expect finish_with(world, crew, truck.round) == quickest
+  expect finishes.find(quickest) == orders.find(ahead)
+}
+
+// As many as leave under a thousand orders to drive out.
+table most_to_hand(own_streets: Int) -> Int {
+  0..=1 => 5
+  2..=3 => 4
+  4..=7 => 3
+  else  => 2
+}
+
+// The other crews are out, so all their streets are there to be handed over. Some calls come at
+// the same minute, and others once the crew has moved on or started a handed street.
+fn expect_each_call_to_give_the_quickest_order(edit rng: Rng) {
+  crew = Crew.all[rng.below(Crew.all.size)]
+  var world = replay(light_bins, clock.day_start).world
+  for other in Crew.all.filter(it => it != crew) { world.hear(:breakdown(other, events.tomorrow)) }
+
+  _ = world.run_until(rng.between(clock.day_start, at(12, 30)))
+  on_offer = Street.all.filter(it => world.can_hand_over(it, crew))
+  for street in rng.sample(on_offer, most_to_hand(world.truck(crew).round.size)) {
+    if rng.chance(0.3) { _ = world.run_until(world.now + rng.below(20)) }
+    world.hear(:handover(street, crew))
+    expect_no_order_is_quicker(world, crew)
+  }
+}
+
+test "with up to five handed streets, no other order would take a crew less driving" (seed: Int) {
+  set_time_limit(240s)
+  var rng = random.new(seed)
+  expect_each_call_to_give_the_quickest_order(edit rng)
+}
+
+test "streets handed to one crew at the same minute give the same town in any order" (
+  seed: Int,
+  minute: Minute,
+  crew: Crew,
+) {
+  set_time_limit(120s)
+  var rng = random.new(seed)
+  for day in troubled_days(seed) {
+    var one = replay(day, minute).world, other = copy one
+    var streets = rng.sample(Street.all, rng.below(16))
+    for street in streets { one.hear(:handover(street, crew)) }
+
+    rng.shuffle(edit streets)
+    for street in streets { other.hear(:handover(street, crew)) }
+
+    expect one == other
   }
 }
 
