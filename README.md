@@ -28,7 +28,9 @@ The line adds up in tonnes too, which it wouldn't if each figure were rounded by
 
 ## The model
 
-A truck holds 10,000 kg, lifts 4 bins a minute, and takes the quickest open route. It starts a street only if all of it will fit aboard and reach the tip's gate by closing, on the lanes that are open now. Once it has set out for a street it keeps to that one, unless news puts it out of reach or the crew is handed another. A crew that's cut off from the tip waits until it closes, and then goes home. A crew that has gone home can be sent out again. It fits each street that it's handed into its round wherever that adds the least driving. A street's neighbors are the crews whose planned rounds come within 15 minutes of it. One has the room and time if it would collect and tip the street, with an extra trip if need be, and miss none of its other streets because of it. If it's set to miss some anyway, its answer says how many, and names no finish.
+A truck holds 10,000 kg, lifts 4 bins a minute, and takes the quickest open route. It starts a street only if all of it will fit aboard and reach the tip's gate by closing, on the lanes that are open now. Once it has set out for a street it keeps to that one, unless news puts it out of reach or the crew is handed another. A crew that's cut off from the tip waits until it closes, and then goes home. A crew that has gone home can be sent out again. A street's neighbors are the crews whose planned rounds come within 15 minutes of it. One has the room and time if it would collect and tip the street, with an extra trip if need be, and miss none of its other streets because of it. If it's set to miss some anyway, its answer says how many, and names no finish.
+
+A crew that's **handed a street** finishes any that it's lifting. It then works its round in the order that takes the least driving, ending at the tip. Its own streets keep their usual order, and it starts each street at the nearer end. In a tie its own street comes first, and then the handed one that the town lists first. This is exact with **up to five** other crews' streets to order, not counting one that it's lifting. With more, it fits them in one at a time, as the town lists them, each wherever it then adds the least driving.
 
 A street is **collected** once its bins are lifted, even if its load never reaches the tip. So Tuesday's Cheapside is never amber, though its 1,120 kg stays on Cedar overnight.
 
@@ -79,7 +81,7 @@ The rules in this table are **proved**, for any events and any calls. Three limi
 | Advice uses only events up to its minute | Best calls and the cost of waiting go on just the news and your calls up to that minute, however you got there. They can't look up the recorded day. | That the card never shows advice for another minute, shift or set of calls is only tested. | briefing.stet, session.stet |
 | A plan says what would happen | The streets that would be saved and left over are just those that it names. Each crew that it lists would reach the tip's gate at the minute given, and be short by the number given. | That **Make these calls** leads to the same version that the plan was judged on is only tested, as is which crew each street is listed under. | plan.stet |
 | A handover leaves each truck where it stands | Each has the same point and heading on the map, just before and just after. | Where it goes next isn't covered. | world.stet, ../display/places.stet |
-| Amber, then red | Just the amber and red streets would be missed. One is amber exactly when some neighbor, if handed it, would collect it, tip it and lose none of its own. A crew says that it has room and time in just those cases. If it names a finish too, its last load would reach the gate then, with its whole round done. | A red street can turn amber again, and a better order of the neighbor's round might have saved it (see REVIEWS.md). The reason and the time that a crew gives with a no are only tested. | forecast.stet |
+| Amber, then red | Just the amber and red streets would be missed. One is amber exactly when some neighbor, if handed it, would collect it, tip it and lose none of its own. A crew says that it has room and time in just those cases. If it names a finish too, its last load would reach the gate then, with its whole round done. | A red street can turn amber again, as the model says. The reason and the time that a crew gives with a no are only tested. | forecast.stet |
 | A strip doesn't hide a miss | Its count of streets short is right, and a crew that's short never has a finish by closing time. A finish in time is the last minute at which the crew would arrive at the tip to unload. | That it then has nothing left to tip is only tested. | forecast.stet |
 | A late finish is as defined above | For a crew that won't get everything tipped, it's when the last load would reach the gate, if the crew were told now that the tip would stay open. The crew has one whenever that's after closing. | That the crew is never needlessly idle meanwhile is only tested. So is the dotted line, and that a truck or lane that's out for the day stays out. | forecast.stet, solo.stet |
 
@@ -91,7 +93,7 @@ These are **only tested**, mostly on generated days that are full of trouble:
 
 - The crews' choices. With no more news, a crew that sets out for a street collects it and tips its load. It starts each job where it stands, enters no blocked lane, and is never idle when thinking again would find it something to do.
 - The routes and the neighbors, against a slower way of finding them.
-- That a crew's first handed street goes in the best place in its round, by trying every other place. This isn't tested for a crew that's handed several, and can fail there.
+- The order of a round, by driving out every order that the rule allows, with up to five handed streets. So are its ties, the rule beyond five, and that streets handed to one crew at one minute give the same day in any order.
 - That a late finish counts no time in which the crew could be working. A test follows each dotted line, and finds the repair or the blocked lane behind every standstill.
 - The finishes that are in time, and that some handover saves an amber street without costing another, by replaying the whole day.
 - The last calls and the minute at which each day was lost, by trying every later minute of the four shifts, with the calls made at once and one at a time.

@@ -1,6 +1,6 @@
 import ./driver { Driver, Job, Stop }
 import ./events { Conditions }
-import ./routes { nearer_end, usual_minutes }
+import ./rounds
 import ./town { Crew, Junction, Lane, Road, Street }
 
 // A job, how many minutes it takes, and how many of those have been worked. Standing idle has its
@@ -87,71 +87,34 @@ pub fn Truck.give_up(edit self, street: Street) {
   @stint = Stint { job: :driving(road, :leaving), minutes, head_start: @stint.way() }
 }
 
-// The crew plans the rest of its round afresh, with its own streets in their usual order. So if
-// it's given several streets at once, it doesn't matter which it hears of first.
 pub fn Truck.take_on(edit self, street: Street) {
   claim is_permutation(@round, old @round + [street])
   claim identical(@stint, old @stint) and @junction == old @junction
 
-  streets = (@round + [street]).sorted_by(other => (other.crew != @crew, Int(other)))
-  @round.clear()
+  @round.push(street)
   @aim = none
-  for index, next in streets {
-    invariant is_permutation(@round, streets[..index])
-
-    if next.crew == @crew { @round.push(next) } else { @fit_in(next) }
-  }
 }
 
-// The street goes wherever in the round it adds the least driving. Of two such places it takes the
-// later, so that the crew's own streets come first.
-fn Truck.fit_in(edit self, street: Street) {
-  claim is_permutation(@round, old @round + [street])
-
-  var from = @junction, best_place = 0, least = Int.max_value()
-  for place, next in @round {
-    if @is_lifting(next) { continue }
-    minutes = @detour(from, street, @round[place..])
-    if minutes <= least { (best_place, least) = (place, minutes) }
-    from = leg(from, next).end
-  }
-
-  if @detour(from, street, []) <= least { best_place = @round.size }
-  @round.insert(best_place, street)
-}
-
-// The driving that a street adds, on the way through the later ones to the tip. It can change the
-// end at which each of them is started, so both ways are followed until they meet.
-fn Truck.detour(self, from: Junction, street: Street, later: [Street]) -> Int {
-  first = leg(from, street)
-  var longer = first.end, usual = from, minutes = first.minutes
-  for next in later {
-    if longer == usual { break }
-    if @is_lifting(next) { continue }
-    (longer_leg, usual_leg) = (leg(longer, next), leg(usual, next))
-    minutes += longer_leg.minutes - usual_leg.minutes
-    (longer, usual) = (longer_leg.end, usual_leg.end)
-  }
-
-  minutes + usual_minutes(longer, :tip) - usual_minutes(usual, :tip)
+// The crew finishes any street that it's lifting, and plans the rest afresh. It starts from the
+// town's list, so if it's given several streets at once, it doesn't matter which it hears of first.
+pub fn Truck.order_round(edit self) {
+  streets = Street.all.filter(street => @round.has(street))
+  lifting = streets.filter(street => @is_lifting(street))
+  ahead = streets.filter(street => not @is_lifting(street))
+  own = ahead.filter(street => street.crew == @crew)
+  handed = ahead.filter(street => street.crew != @crew)
+  @round = lifting + rounds.order(@junction, own, handed)
 }
 
 fn Truck.is_lifting(self, street: Street) -> Bool {
   @stint.job is :lifting(current, _, _) and current == street
 }
 
-// The drive to a street, and the end at which the crew comes out of it.
-data Leg { minutes: Int, end: Junction }
-
-fn leg(from: Junction, street: Street) -> Leg {
-  start = nearer_end(street, from)
-  Leg { minutes: usual_minutes(from, start), end: street.other_end(start) }
-}
-
 test "a street is fitted in where the round passes it" {
   var truck = Truck { ..Truck(:birch), round: [:mill_lane, :osier_walk, :lark_rise] }
   truck.take_on(:gas_street)
   truck.take_on(:bailey_road)
+  truck.order_round()
   expect truck.round == [:bailey_road, :mill_lane, :osier_walk, :lark_rise, :gas_street]
 }
 
@@ -165,5 +128,7 @@ test "the order in which streets are given doesn't matter" (
   first.take_on(other)
   second.take_on(other)
   second.take_on(one)
+  first.order_round()
+  second.order_round()
   expect first == second
 }

@@ -146,7 +146,10 @@ pub fn World.hear(edit self, news: News) {
     :heavy_bins(district, kg) => @conditions.district_bin_kg[Int(district)] = kg
     :tip_queue(minutes) => @conditions.queue_minutes = minutes
     :tip_closing(time) => @conditions.closing = time
-    :handover(street, crew) => @hand_over(street, crew)
+    :handover(street, crew) => {
+      @hand_over(street, crew)
+      @order_round(crew)
+    }
   }
 }
 
@@ -238,6 +241,8 @@ fn World.hand_over(edit self, street: Street, crew: Crew) {
     }
   }
 }
+
+fn World.order_round(edit self, crew: Crew) { @trucks[Int(crew)].order_round() }
 
 // One crew's part of the town, as the model in solo.stet has it.
 pub spec fn World.solo(self, crew: Crew) -> Solo {

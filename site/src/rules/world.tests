@@ -172,6 +172,25 @@ test "with up to five handed streets, no other order would take a crew less driv
   expect_each_call_to_give_the_quickest_order(edit rng)
 }
 
+test "with more than five, each in the town's order goes wherever it then adds the least driving" (
+  seed: Int,
+  crew: Crew,
+) {
+  set_time_limit(120s)
+  var rng = random.new(seed), world = replay(light_bins, clock.day_start).world
+  var round = copy world.truck(crew).round
+  on_offer = Street.all.filter(it => world.can_hand_over(it, crew))
+  handed = rng.sample(on_offer, rng.between(6, 8))
+  for street in handed { world.hear(:handover(street, crew)) }
+
+  for street in on_offer.filter(it => handed.has(it)) {
+    round = allowed_orders(round, [street]).min_by(order => finish_with(world, crew, order))
+      else panic("there's always an order")
+  }
+
+  expect world.truck(crew).round == round
+}
+
 test "streets handed to one crew at the same minute give the same town in any order" (
   seed: Int,
   minute: Minute,
