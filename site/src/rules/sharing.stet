@@ -132,15 +132,9 @@ fn Search.ending(edit self, index: Int, handed: Streets, taken: Streets) -> Endi
 }
 
 fn Search.run(self, part: Part, calls: [Call]) -> Ending? {
-  var trial = copy @start
   kept = @her_calls.filter(hers => calls.all(call => call.street != hers.street))
-  for call in kept + calls {
-    if call.crew == part.crew or part.has_had.has(call.street) {
-      trial.hear(:handover(call.street, call.crew))
-    }
-  }
-
-  outlook = trial.outlook(part.crew)
+  due = (kept + calls).filter(call => call.crew == part.crew or part.has_had.has(call.street))
+  outlook = @start.outlook_after(due, part.crew)
   taken = calls.filter(call => call.crew == part.crew).map(call => call.street)
   if outlook.left.any(street => taken.has(street) or not part.as_it_is.left.has(street)) {
     return none

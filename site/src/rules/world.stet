@@ -1,7 +1,7 @@
 // The town at one minute. A World holds no events, so nothing worked out from it can see ahead.
 import ./clock
 import ./driver { Job, Stop }
-import ./events { Conditions, Event, News }
+import ./events { Call, Conditions, Event, News }
 import ./ledger { Account, Ledger }
 import ./routes
 import ./solo { Solo }
@@ -342,6 +342,21 @@ pub fn World.outlook_given(self, later: [Event], crew: Crew) -> Outlook {
     _ = ahead.run_crew(crew, event.at)
     ahead.now = event.at
     ahead.hear(event.news)
+  }
+
+  ahead.run_out(crew, clock.day_end)
+}
+
+// A crew's outlook once these calls, each about a different street, have been heard in turn.
+// Ordering a round is slow, so it's done only for this crew, as it's handed its last street.
+pub fn World.outlook_after(self, calls: [Call], crew: Crew) -> Outlook {
+  due = calls.filter(call => @can_hand_over(call.street, call.crew))
+  last_taken = due.find_last_where(call => call.crew == crew)
+  var ahead = copy self
+  for index, call in due {
+    ahead.rouse_crews()
+    ahead.hand_over(call.street, call.crew)
+    if index == last_taken { ahead.order_round(crew) }
   }
 
   ahead.run_out(crew, clock.day_end)

@@ -210,6 +210,27 @@ test "streets handed to one crew at the same minute give the same town in any or
   }
 }
 
+test "ordering a round once gives the same outlook as hearing each call" (
+  seed: Int,
+  minute: Minute,
+) {
+  set_time_limit(120s)
+  var rng = random.new(seed)
+  for day in troubled_days(seed) {
+    world = replay(day, minute).world
+    var calls = List<Call>(), heard = copy world
+    for street in rng.sample(Street.all, rng.below(30)) {
+      crew = Crew.all[rng.below(Crew.all.size)]
+      calls.push(Call { at: minute, street, crew })
+      heard.hear(:handover(street, crew))
+    }
+
+    for crew in Crew.all {
+      expect world.outlook_after(calls, crew) == heard.outlook(crew)
+    }
+  }
+}
+
 test "with hindsight, running one crew ends as replaying the whole day does" (
   seed: Int,
   minute: Minute,
