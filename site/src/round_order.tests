@@ -1,5 +1,5 @@
-// What a crew answers, and how the day ends, when it has several streets to put in order.
-import test_tabs { BrowserTab, css }
+// What a crew answers, and how the day ends, once it has handed streets to put in order.
+import test_tabs { BrowserTab, css, open_tab, role }
 import ./helpers { hand_over, open_at, scrub_to }
 
 with test_tabs
@@ -52,4 +52,40 @@ test "Birch has time for a fifth street at 12:10" {
     == "Birch Has room and time. Would finish 14:22, 8 min to spare."
   tab.click("Hand over to Birch")
   expect ending_on(tab) == "6 missed, not 11"
+}
+
+fn open_tuesday_at(hour: Int, minute: Int) -> BrowserTab {
+  tab = open_tab("/")
+  tab.click(role(:tab, "Tuesday Bridge strike"))
+  scrub_to(tab, hour, minute)
+  tab
+}
+
+// Town Bridge is known to be shut for the day from 10:24, and Iron Bridge from 10:55.
+test "Cedar doesn't go the long way round the shut bridges for Rye Close" {
+  set_time_limit(120s)
+  tab = open_tuesday_at(10, 55)
+  for (hour, minute) in [(10, 55), (10, 59), (11, 0)] {
+    scrub_to(tab, hour, minute)
+    expect answer_for(tab, "rye_close", "cedar")
+      == "Cedar Has room and time. Would finish 13:57, 33 min to spare."
+  }
+
+  scrub_to(tab, 9, 54)
+  hand_over(tab, "chapel_row", "Cedar")
+  for minute in 11..=15 {
+    scrub_to(tab, 11, minute)
+    expect answer_for(tab, "rye_close", "cedar")
+      == "Cedar Has room and time. Would finish 14:12, 18 min to spare."
+  }
+}
+
+test "nor does Birch for Silver Street, with two other streets to fit in" {
+  set_time_limit(120s)
+  tab = open_tuesday_at(9, 49)
+  hand_over(tab, "gas_street", "Birch")
+  hand_over(tab, "weir_lane", "Birch")
+  scrub_to(tab, 11, 23)
+  expect answer_for(tab, "silver_street", "birch")
+    == "Birch Has room and time. Would finish 14:16, 14 min to spare."
 }
