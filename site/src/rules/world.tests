@@ -3,6 +3,7 @@ import ./clock { Minute, at, day_end }
 import ./days { troubled_days }
 import ./replay { every_minute, replay }
 import ./shifts
+import ./town { Lane, Link }
 
 test "an idle crew would do nothing else, if it thought again at every minute" (seed: Int) {
   for day in troubled_days(seed) {
@@ -91,10 +92,21 @@ test "a truck starts each job where it stands, and never enters a blocked lane" 
 const light_bins: List<Event> =
   Crew.all.map(crew => Event { at: clock.day_start, news: :heavy_bins(crew, 1) })
 
-fn finish_with(world: World, crew: Crew, round: [Street]) -> Int {
+fn outlook_with(world: World, crew: Crew, round: [Street]) -> Outlook {
   var trial = copy world
   trial.trucks[Int(crew)].round = round
-  trial.outlook_without_closing(crew).last_at_tip else panic("a street's load is tipped")
+  trial.outlook_without_closing(crew)
+}
+
+fn finish_with(world: World, crew: Crew, round: [Street]) -> Int {
+  outlook_with(world, crew, round).last_at_tip else panic("a street's load is tipped")
+}
+
+// From now until the crew's last load is at the gate. Shut lanes can leave it nothing to tip.
+fn driving_with(world: World, crew: Crew, round: [Street]) -> Int {
+  spans = outlook_with(world, crew, round).spans
+  last = spans.find_last_where(span => span.job == :tipping) else return 0
+  spans[..last].sum(span => if span.job is :driving(_, _) { span.until - span.from } else { 0 })
 }
 
 // This drives each order out, where the crew only reckons.
@@ -136,10 +148,13 @@ fn expect_no_order_is_quicker(world: World, crew: Crew) {
   own = Street.all.filter(street => ahead.has(street) and street.crew == crew)
   handed = Street.all.filter(street => ahead.has(street) and street.crew != crew)
   orders = allowed_orders(own, handed)
-  finishes = orders.map(order => finish_with(world, crew, lifting + order))
-  quickest = finishes.min() else panic("there's always an order")
-  expect finish_with(world, crew, truck.round) == quickest
-  expect finishes.find(quickest) == orders.find(ahead)
+  minutes = orders.map(order => driving_with(world, crew, lifting + order))
+  least = minutes.min() else panic("there's always an order")
+  expect driving_with(world, crew, truck.round) == least and orders.has(ahead)
+
+  // A crew that's cut off from the tip starts no street, so there the order can't be seen.
+  if routes.route(truck.junction, :tip, world.conditions.blocked_at(world.now)) is none { return }
+  expect minutes.find(least) == orders.find(ahead)
 }
 
 // As many as leave under a thousand orders to drive out.
@@ -150,14 +165,21 @@ table most_to_hand(own_streets: Int) -> Int {
   else  => 2
 }
 
+fn some_lanes(edit rng: Rng) -> List<Lane> {
+  links = rng.sample(Link.all, rng.below(3)).map(link => Lane.link(link))
+  links + rng.sample(Street.all, rng.below(8)).map(street => Lane.street(street))
+}
+
 // The other crews are out, so all their streets are there to be handed over. Some calls come at
 // the same minute, and others once the crew has moved on or started a handed street.
-fn expect_each_call_to_give_the_quickest_order(edit rng: Rng) {
+fn expect_each_call_to_give_the_quickest_order(shut: [Lane], edit rng: Rng) {
   crew = Crew.all[rng.below(Crew.all.size)]
   var world = replay(light_bins, clock.day_start).world
   for other in Crew.all.filter(it => it != crew) { world.hear(:breakdown(other, events.tomorrow)) }
 
   _ = world.run_until(rng.between(clock.day_start, at(12, 30)))
+  for lane in shut { world.hear(:blockage(lane, events.tomorrow)) }
+
   on_offer = Street.all.filter(it => world.can_hand_over(it, crew))
   for street in rng.sample(on_offer, most_to_hand(world.truck(crew).round.size)) {
     if rng.chance(0.3) { _ = world.run_until(world.now + rng.below(20)) }
@@ -169,7 +191,32 @@ fn expect_each_call_to_give_the_quickest_order(edit rng: Rng) {
 test "with up to five handed streets, no other order would take a crew less driving" (seed: Int) {
   set_time_limit(240s)
   var rng = random.new(seed)
-  expect_each_call_to_give_the_quickest_order(edit rng)
+  expect_each_call_to_give_the_quickest_order([], edit rng)
+}
+
+test "nor would one with lanes shut for the day, even if that puts streets out of reach" (
+  seed: Int,
+) {
+  set_time_limit(240s)
+  var rng = random.new(seed)
+  expect_each_call_to_give_the_quickest_order(some_lanes(edit rng), edit rng)
+}
+
+test "a lane that will reopen makes no difference to the order" (
+  seed: Int,
+  minute: Minute,
+  crew: Crew,
+) {
+  var rng = random.new(seed), open = replay([], minute).world, blocked = copy open
+  for lane in some_lanes(edit rng) {
+    blocked.hear(:blockage(lane, rng.between(minute, events.tomorrow - 1)))
+  }
+
+  for street in rng.sample(Street.all, 8) {
+    open.hear(:handover(street, crew))
+    blocked.hear(:handover(street, crew))
+    expect blocked.truck(crew).round == open.truck(crew).round
+  }
 }
 
 test "with more than five, each in the town's order goes wherever it then adds the least driving" (
