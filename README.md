@@ -30,7 +30,7 @@ The line adds up in tonnes too, which it wouldn't if each figure were rounded by
 
 A truck holds 10,000 kg, lifts 4 bins a minute, and takes the quickest open route. It starts a street only if all of it will fit aboard and reach the tip's gate by closing, on the lanes that are open now. Once it has set out for a street it keeps to that one, unless news puts it out of reach or the crew is handed another. A crew that's cut off from the tip waits until it closes, and then goes home. A crew that has gone home can be sent out again. A street's neighbors are the crews whose planned rounds come within 15 minutes of it. One has the room and time if it would collect and tip the street, with an extra trip if need be, and miss none of its other streets because of it. If it's set to miss some anyway, its answer says how many, and names no finish.
 
-A crew that's **handed a street** finishes any that it's lifting. It then works its round in the order that takes the least driving, ending at the tip. Its own streets keep their usual order, and it starts each street at the nearer end. In a tie its own street comes first, and then the handed one that the town lists first. This is exact with **up to five** other crews' streets to order, not counting one that it's lifting. With more, it fits them in one at a time, as the town lists them, each wherever it then adds the least driving.
+A crew that's **handed a street** finishes any that it's lifting. It then works its round in the order that takes the least driving, ending at the tip, and allowing for lanes known to be shut for the day. Its own streets keep their usual order, and it starts each street at the nearer end. In a tie its own street comes first, and then the handed one that the town lists first. This is exact with **up to five** other crews' streets to order, not counting one that it's lifting. With more, it fits them in one at a time, as the town lists them, each wherever it then adds the least driving. It orders its round only when it's handed a street, and keeps that order if a lane is shut later, or a street is taken from it.
 
 A street is **collected** once its bins are lifted, even if its load never reaches the tip. So Tuesday's Cheapside is never amber, though its 1,120 kg stays on Cedar overnight.
 
@@ -93,7 +93,7 @@ These are **only tested**, mostly on generated days that are full of trouble:
 
 - The crews' choices. With no more news, a crew that sets out for a street collects it and tips its load. It starts each job where it stands, enters no blocked lane, and is never idle when thinking again would find it something to do.
 - The routes and the neighbors, against a slower way of finding them.
-- The order of a round, by driving out every order that the rule allows, with up to five handed streets. So are its ties, the rule beyond five, and that streets handed to one crew at one minute give the same day in any order.
+- The order of a round, by driving out every order that the rule allows, with up to five handed streets and with lanes shut. So are its ties, the rule beyond five, and that streets handed to one crew at one minute give the same day in any order.
 - That a late finish counts no time in which the crew could be working. A test follows each dotted line, and finds the repair or the blocked lane behind every standstill.
 - The finishes that are in time, and that some handover saves an amber street without costing another, by replaying the whole day.
 - The last calls and the minute at which each day was lost, by trying every later minute of the four shifts, with the calls made at once and one at a time.

@@ -89,6 +89,10 @@ pub fn Conditions.blocked_at(self, minute: Int) -> List<Lane> {
   @blockages.filter(blockage => blockage.until > minute).map(blockage => blockage.lane)
 }
 
+pub fn Conditions.shut_for_the_day(self) -> List<Lane> {
+  @blockages.filter(blockage => blockage.until == tomorrow).map(blockage => blockage.lane)
+}
+
 // The times after this minute at which a lane is expected to reopen.
 pub fn Conditions.reopenings(self, minute: Int) -> List<Int> {
   @blockages.map(blockage => blockage.until).filter(until => until > minute)

@@ -1,28 +1,28 @@
 // The order in which a crew works its round, once it has been handed a street. It goes by driving
-// alone, and doesn't reckon on unloading.
-import ./routes { nearer_end, usual_minutes }
+// alone, and doesn't reckon on unloading, or on a lane that will reopen.
+import ./routes { Atlas }
 import ./town { Junction, Street }
 
 // With up to this many of other crews' streets, no order goes untried.
 pub const most_for_exact = 5
 
 // With more, they're fitted in one at a time, each wherever it then adds the least driving.
-pub fn order(from: Junction, own: [Street], handed: [Street]) -> List<Street> {
-  if handed.size <= most_for_exact { return weave(from, own, handed) }
+pub fn order(atlas: Atlas, from: Junction, own: [Street], handed: [Street]) -> List<Street> {
+  if handed.size <= most_for_exact { return weave(atlas, from, own, handed) }
 
   var round: List<Street> = own
-  for street in handed { round = weave(from, round, [street]) }
+  for street in handed { round = weave(atlas, from, round, [street]) }
 
   round
 }
 
 // The least driving through all these streets to the tip, with the kept ones still in their order.
 // A tie goes to the way that takes a kept street sooner, and then to the earlier loose one.
-fn weave(from: Junction, kept: [Street], loose: [Street]) -> List<Street> {
+fn weave(atlas: Atlas, from: Junction, kept: [Street], loose: [Street]) -> List<Street> {
   sets = 1 << loose.size
   slots = (kept.size + 1) * Junction.all.size
   known = List.filled_by(sets, _ => List<Frozen<Way>?>.filled(slots, none))
-  var search = Search { kept, loose, known }
+  var search = Search { atlas, kept, loose, known }
   search.best(from, 0, sets - 1).streets
 }
 
@@ -31,7 +31,7 @@ data Way { streets: List<Street>, minutes: Int }
 
 // The best way on depends only on where the crew is, how many kept streets are `done`, and which
 // loose ones are `left`, with a bit for each. So each is worked out once, and is then `known`.
-type Search { kept: [Street], loose: [Street], known: List<List<Frozen<Way>?>> }
+type Search { atlas: read Atlas, kept: [Street], loose: [Street], known: List<List<Frozen<Way>?>> }
 
 fn slot(from: Junction, done: Int) -> Int { done * Junction.all.size + Int(from) }
 
@@ -48,7 +48,7 @@ fn Search.best(edit self, from: Junction, done: Int, left: Int) -> Frozen<Way> {
     }
   }
 
-  found = best else Frozen.of(Way { streets: [], minutes: usual_minutes(from, :tip) })
+  found = best else Frozen.of(Way { streets: [], minutes: last_leg(@atlas, from) })
   @known[left][slot(from, done)] = found
   found
 }
@@ -63,7 +63,7 @@ fn Search.by_way_of(
   left: Int,
   take to_beat: Frozen<Way>?,
 ) -> Frozen<Way> {
-  first = leg(from, street)
+  first = leg(@atlas, from, street)
   rest = @best(first.end, done, left)
   minutes = first.minutes + rest.minutes
   if to_beat is some(way) and way.minutes <= minutes { return way }
@@ -73,7 +73,14 @@ fn Search.by_way_of(
 // The drive to a street, and the end at which the crew comes out of it.
 data Leg { minutes: Int, end: Junction }
 
-fn leg(from: Junction, street: Street) -> Leg {
-  start = nearer_end(street, from)
-  Leg { minutes: usual_minutes(from, start), end: street.other_end(start) }
+// A crew passes over a street that it can't get to, and so drives nowhere for it.
+fn leg(atlas: Atlas, from: Junction, street: Street) -> Leg {
+  passed_over = Leg { minutes: 0, end: from }
+  if atlas.shut.has(:street(street)) { return passed_over }
+  one = atlas.minutes(from, street.from) else return passed_over
+  other = atlas.minutes(from, street.to) else return passed_over
+  Leg { minutes: min(one, other), end: if other < one { street.from } else { street.to } }
 }
+
+// Nor does it drive to a tip that it's cut off from.
+fn last_leg(atlas: Atlas, from: Junction) -> Int { atlas.minutes(from, :tip) else 0 }

@@ -70,6 +70,23 @@ pub fn nearer_end(street: Street, from: Junction) -> Junction {
   }
 }
 
+// The routes to the tip and to the ends of some streets, with some lanes shut. Ordering a round
+// asks for each of them many times. With nothing shut they're the usual ones, and aren't copied.
+pub type Atlas { pub readonly shut: List<Lane>, by_goal: List<List<Route?>> }
+
+pub fn Atlas.new(streets: [Street], shut: [Lane]) -> Atlas {
+  if shut.is_empty() { return Atlas { shut, by_goal: [] } }
+  goals = streets.flat_map(street => [street.from, street.to]) + [Junction.tip]
+  by_goal = Junction.all.map(goal => if goals.has(goal) { routes_to(goal, shut) } else { [] })
+  Atlas { shut, by_goal }
+}
+
+// Returns none if it has no way there.
+pub fn Atlas.minutes(self, from: Junction, to: Junction) -> Int? {
+  by_goal: [List<Route?>] = if @shut.is_empty() { usual_routes[..] } else { @by_goal[..] }
+  (try by_goal.get(Int(to))?.get(Int(from)))?.minutes
+}
+
 const neighbors_by_street: List<List<Crew>> = Street.all.map(street => {
   Crew.all.filter(crew => Street.all.any(own => own.crew == crew and are_near(own, street)))
 })

@@ -1,6 +1,7 @@
 import ./driver { Driver, Job, Stop }
 import ./events { Conditions }
 import ./rounds
+import ./routes { Atlas }
 import ./town { Crew, Junction, Lane, Road, Street }
 
 // A job, how many minutes it takes, and how many of those have been worked. Standing idle has its
@@ -97,13 +98,13 @@ pub fn Truck.take_on(edit self, street: Street) {
 
 // The crew finishes any street that it's lifting, and plans the rest afresh. It starts from the
 // town's list, so if it's given several streets at once, it doesn't matter which it hears of first.
-pub fn Truck.order_round(edit self) {
+pub fn Truck.order_round(edit self, shut: [Lane]) {
   streets = Street.all.filter(street => @round.has(street))
   lifting = streets.filter(street => @is_lifting(street))
   ahead = streets.filter(street => not @is_lifting(street))
   own = ahead.filter(street => street.crew == @crew)
   handed = ahead.filter(street => street.crew != @crew)
-  @round = lifting + rounds.order(@junction, own, handed)
+  @round = lifting + rounds.order(Atlas(ahead, shut), @junction, own, handed)
 }
 
 fn Truck.is_lifting(self, street: Street) -> Bool {
@@ -114,7 +115,7 @@ test "a street is fitted in where the round passes it" {
   var truck = Truck { ..Truck(:birch), round: [:mill_lane, :osier_walk, :lark_rise] }
   truck.take_on(:gas_street)
   truck.take_on(:bailey_road)
-  truck.order_round()
+  truck.order_round([])
   expect truck.round == [:bailey_road, :mill_lane, :osier_walk, :lark_rise, :gas_street]
 }
 
@@ -128,7 +129,7 @@ test "the order in which streets are given doesn't matter" (
   first.take_on(other)
   second.take_on(other)
   second.take_on(one)
-  first.order_round()
-  second.order_round()
+  first.order_round([])
+  second.order_round([])
   expect first == second
 }

@@ -242,7 +242,9 @@ fn World.hand_over(edit self, street: Street, crew: Crew) {
   }
 }
 
-fn World.order_round(edit self, crew: Crew) { @trucks[Int(crew)].order_round() }
+fn World.order_round(edit self, crew: Crew) {
+  @trucks[Int(crew)].order_round(@conditions.shut_for_the_day())
+}
 
 // One crew's part of the town, as the model in solo.stet has it.
 pub spec fn World.solo(self, crew: Crew) -> Solo {
