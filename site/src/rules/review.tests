@@ -19,6 +19,19 @@ fn saves(shift: Shift, calls: [Call]) -> Bool {
 
 expect review([]) == Review { misses: [], rescue: none, warnings: [] }
 
+test "each recorded day is lost at its known minute, and has its known last calls" {
+  (shift, lost_at, last_calls) = each(
+    (Shift.hose, "12:43", "13:34 13:36 13:45 13:40 13:35 13:32 13:25 13:29 13:31 13:43 13:38"),
+    (:bridge, "12:47", "13:16 13:14 13:13 13:18"),
+    (:holiday, "12:23", "13:41 13:41 12:46 13:41"),
+    (:gale, "11:48", "12:16 12:16 12:21"),
+  )
+  found = review_of(shift)
+  calls = found.misses.filter_map(miss => miss.last_call)
+  expect found.rescue.map(rescue => clock.time_text(rescue.at)) == lost_at
+  expect calls.map(call => clock.time_text(call.at)).join(" ") == last_calls
+}
+
 test "a rescue leaves no street uncollected" {
   shift = each(Shift.all)
   rescue = review_of(shift).rescue else panic("every shift can be saved")
