@@ -1,6 +1,8 @@
 // The list of streets and a street's card say which version they're about.
 import test_tabs { BrowserTab, css }
-import ./helpers { open_reviewed, scrub_to }
+import ./helpers { hand_over, open_at, open_reviewed, scrub_to }
+import ./rules/town { Street }
+import ./display/places { short_name }
 
 with test_tabs
 
@@ -36,4 +38,43 @@ test "after Monday's rescue, a street that's red as recorded doesn't just say Co
   expect headings(tab) == ["Keep Street at 13:00"] and as_recorded(tab).is_empty()
   tab.click("Close Keep Street")
   expect headings(tab) == ["At risk at 13:00"]
+}
+
+// How each street stands on one board's map, in the words of that board's tally.
+fn standings_on(tab: BrowserTab, board: Str) -> Map<Text, Text> {
+  var standings = Map<Text, Text>()
+  for words in ["collected", "on course", "amber", "red"] {
+    for name in tab.texts(css("#{board} .street.status-{words.replace(" ", "_")} text")) {
+      standings[name] = words
+    }
+  }
+
+  standings
+}
+
+// One call costs a street and the other saves one, so the boards differ in both directions. At
+// each minute this picks a street of every kind that the two maps show.
+test "a card gives the recorded map's color just when her map has another" {
+  set_time_limit(240s)
+  tab = open_at(8, 0)
+  hand_over(tab, "silver_street", "Alder")
+  scrub_to(tab, 13, 30)
+  hand_over(tab, "keep_street", "Cedar")
+
+  var said = Set<Text>()
+  for (hour, minute) in [(7, 59), (11, 0), (12, 15), (13, 31), (13, 40), (15, 30)] {
+    scrub_to(tab, hour, minute)
+    (recorded, tried) = (standings_on(tab, "recorded"), standings_on(tab, "tried"))
+    var kinds = Set<(Text, Text)>()
+    for street in Street.all {
+      (was, now) = (recorded[short_name(street)], tried[short_name(street)])
+      if not kinds.add((was, now)) { continue }
+      pick(tab, "recorded", street.name)
+      expect headings(tab).first() == "Your version"
+      expect as_recorded(tab).join("") == if was == now { "" } else { "As recorded: {was}" }
+      if was != now { _ = said.add(was) }
+    }
+  }
+
+  expect said.size == 4
 }
