@@ -6,7 +6,12 @@ import ./routes
 import ./town { Crew, Street }
 import ./world { Outlook, Span, World }
 
-pub type Status = collected | on_course | amber | red
+pub table Status | label: Str {
+  collected | "collected"
+  on_course | "on course"
+  amber | "amber"
+  red | "red"
+}
 
 pub type Forecast { statuses: List<Status> }
 

@@ -12,10 +12,7 @@ pub view Board(scene: Scene, title: Str, ...section) {
     <header>
       <h2>{title}</h2>
       <ul class="tally">
-        <Count scene={scene} status={:collected} label="collected"/>
-        <Count scene={scene} status={:on_course} label="on course"/>
-        <Count scene={scene} status={:amber} label="amber"/>
-        <Count scene={scene} status={:red} label="red"/>
+        for status in Status.all { <Count scene={scene} status={status}/> }
       </ul>
       <Weights scene={scene}/>
     </header>
@@ -26,10 +23,10 @@ pub view Board(scene: Scene, title: Str, ...section) {
   </section>
 }
 
-view Count(scene: Scene, status: Status, label: Str) {
+view Count(scene: Scene, status: Status) {
   count = scene.forecast.count(status)
 
-  <li class="status-{status.name}" class.zero={count == 0}><b>"{count}"</b>" {label}"</li>
+  <li class="status-{status.name}" class.zero={count == 0}><b>"{count}"</b>" {status.label}"</li>
 }
 
 // The kilograms are in a hover card, since a tooltip would keep its first figures as the day plays.

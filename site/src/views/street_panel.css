@@ -2,10 +2,11 @@
 header { display: flex; align-items: center; justify-content: space-between; gap: 10px }
 h2 { white-space: nowrap }
 p { margin: 0; font-size: 13px; line-height: 1.35 }
+.version { margin-bottom: -8px; color: var(--text) }
 .name { margin: 0; font-size: 17px }
 .name small, .hint { color: var(--dim); font-size: 12px; font-weight: 400 }
 .finder { margin-inline: auto -10px; width: 124px; height: 28px; min-height: 0; font-size: 13px }
-.situation { color: var(--tone) }
+.situation, .as-recorded { color: var(--tone) }
 
 .chips { display: flex; flex-wrap: wrap; gap: 5px }
 

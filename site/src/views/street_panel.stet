@@ -11,6 +11,7 @@ import ../rules/town { Crew, Street }
 
 pub view StreetPanel() {
   <section id="streets" class="streets panel" aria-label="Streets" tabindex="-1">
+    if desk.is_trying { <h2 class="eyebrow version">"Your version"</h2> }
     if desk.selected is some(street) { <StreetCard street={street}/> } else { <AtRisk/> }
   </section>
 }
@@ -73,6 +74,7 @@ view Finder() {
 view StreetCard(street: Street) {
   world = desk.working.world
   status = desk.working.forecast.status(street)
+  recorded = desk.recorded.forecast.status(street)
 
   <header>
     <h2 class="name">{street.label}<small>" at {time_text(world.now)}"</small></h2>
@@ -81,6 +83,9 @@ view StreetCard(street: Street) {
     </button>
   </header>
   <p class="situation status-{status.name}">{advice.situation(world, street, status)}</p>
+  if recorded != status {
+    <p class="as-recorded status-{recorded.name}">"As recorded: {recorded.label}"</p>
+  }
 
   holder = world.holder(street) else return
 
