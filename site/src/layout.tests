@@ -1,5 +1,7 @@
-import test_tabs { BrowserTab, css, open_tab, role, wait }
+import test_tabs { BoundingBox, BrowserTab, css, open_tab, role, wait }
 import ./helpers { ask_for_advice, hand_over, open_at, open_reviewed, scrub_to, tonnes_on }
+import ./rules/clock { at }
+import ./rules/town { Crew }
 
 with test_tabs
 
@@ -109,4 +111,66 @@ test "Monday's eleven calls all show on a wall, and their count and buttons on a
 
   scrub_to(tab, 15, 30)
   expect tonnes_on(tab, "tried") == "58.1 t collected = 3.6 aboard + 54.5 tipped"
+}
+
+fn is_inside(inner: BoundingBox, outer: BoundingBox) -> Bool {
+  inner.x >= outer.x
+    and inner.y >= outer.y
+    and inner.x + inner.width <= outer.x + outer.width
+    and inner.y + inner.height <= outer.y + outer.height
+}
+
+fn overlap(one: BoundingBox, other: BoundingBox) -> Bool {
+  across = min(one.x + one.width, other.x + other.width) - max(one.x, other.x)
+  down = min(one.y + one.height, other.y + other.height) - max(one.y, other.y)
+  across > 1.0 and down > 1.0
+}
+
+// The axis runs from 06:30 to 17:00.
+fn expect_strips_on_the_axis(tab: BrowserTab, board: Str, now: Int, closing: Int) {
+  (frame, axis) = (tab.bounding_box(css("#{board}")), tab.bounding_box(css("#{board} .axis")))
+  charts = tab.bounding_boxes(css("#{board} .chart"))
+  expect charts.size == 4 and charts.all(chart => is_inside(chart, frame))
+  for (line, minute) in [("now", now), ("closing", closing)] {
+    x = axis.x + axis.width * F64(minute - at(6, 30)) / 630.0
+    lines = tab.bounding_boxes(css("#{board} .chart .{line}"))
+    expect lines.size == 4 and lines.all(box => (box.x + box.width / 2.0 - x).abs() < 0.5)
+  }
+}
+
+// No words run out of their own box or the board, or into other words or a chart.
+fn expect_whole_words(tab: BrowserTab, board: Str) {
+  for crew in Crew.all {
+    for part in ["h3", ".doing", ".load", ".prospect"] {
+      expect not tab.overflows_horizontally(css("#{board} .strip.crew-{crew.name} {part}"))
+    }
+  }
+
+  frame = tab.bounding_box(css("#{board}"))
+  boxes = tab.bounding_boxes(css("#{board} .strip > *"))
+  for index, box in boxes {
+    expect is_inside(box, frame) and not boxes[..index].any(other => overlap(box, other))
+  }
+}
+
+test "at 1024 by 768, a late crew's strip is in line with the others, and can be read" {
+  set_time_limit(120s)
+  (shift, hour, minute, closing) = each(
+    ("Tuesday Bridge strike", 12, 30, at(14, 30)),
+    ("Monday Burst hose", 11, 0, at(14, 30)),
+    ("Thursday Gale warning", 12, 30, at(13, 0)),
+  )
+  tab = open_reviewed(shift)
+  tab.resize(1024, 768)
+  tab.click("Try the rescue")
+  scrub_to(tab, hour, minute)
+  for board in ["recorded", "tried"] {
+    expect_strips_on_the_axis(tab, board, at(hour, minute), closing)
+    expect_whole_words(tab, board)
+    if shift.starts_with("Tuesday") {
+      expect tab.texts(css("#{board} .strip.crew-cedar :is(.doing, .prospect > *)"))
+        == ["Stopped until 13:45", "Finish 16:06", "1h 36m late, 4 streets short"]
+      expect tab.texts(css("#{board} .strip.crew-birch .doing")) == ["Driving to the depot"]
+    }
+  }
 }
