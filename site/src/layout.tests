@@ -1,7 +1,11 @@
+import json
 import test_tabs { BoundingBox, BrowserTab, css, open_tab, role, wait }
 import ./helpers { ask_for_advice, hand_over, open_at, open_reviewed, scrub_to, tonnes_on }
 import ./rules/clock { at }
-import ./rules/town { Crew }
+import ./rules/controls { Notebook }
+import ./rules/events { Call }
+import ./rules/routes
+import ./rules/town { Crew, Street }
 
 with test_tabs
 
@@ -171,6 +175,37 @@ test "at 1024 by 768, a late crew's strip is in line with the others, and can be
       expect tab.texts(css("#{board} .strip.crew-cedar :is(.doing, .prospect > *)"))
         == ["Stopped until 13:45", "Finish 16:06", "1h 36m late, 4 streets short"]
       expect tab.texts(css("#{board} .strip.crew-birch .doing")) == ["Driving to the depot"]
+    }
+  }
+}
+
+// Cedar is handed every street that it can take, which gives a strip about its longest words.
+fn open_with_cedar_overworked() -> BrowserTab {
+  streets = Street.all.filter(street => routes.is_neighbor(:cedar, street))
+  var notebook = Notebook {}
+  notebook.calls[:hose] = streets.map(street => Call { at: at(6, 30), street, crew: :cedar })
+  tab = open_tab("/")
+  tab.store(:tab, "calls", json.encode(notebook))
+  tab.reload()
+  scrub_to(tab, 11, 30)
+  expect tab.texts(css("#tried .strip.crew-cedar :is(.doing, .prospect > *)"))
+    == ["Lifting on Herons Reach", "Finish 03:16", "12h 46m late, 26 streets short"]
+  tab
+}
+
+test "from a phone to a wall, the strips share their board's axis and lose no words" {
+  set_time_limit(240s)
+  boards = each(["recorded", "tried"][..], ["recorded"][..])
+  tab = open_with_cedar_overworked()
+  if boards.size == 1 { tab.click("Clear my calls") }
+  for width in [
+    320, 390, 480, 520, 540, 620, 768, 820, 999, 1000, 1024, 1100, 1180, 1280, 1352, 1366, 1440,
+    1600, 1920, 2060, 2560, 3840,
+  ] {
+    tab.resize(width, max(width * 9 / 16, 768))
+    for board in boards {
+      expect_strips_on_the_axis(tab, board, at(11, 30), at(14, 30))
+      expect_whole_words(tab, board)
     }
   }
 }
