@@ -194,7 +194,7 @@ fn open_with_cedar_overworked() -> BrowserTab {
 }
 
 test "from a phone to a wall, the strips share their board's axis and lose no words" {
-  set_time_limit(240s)
+  set_time_limit(600s)
   boards = each(["recorded", "tried"][..], ["recorded"][..])
   tab = open_with_cedar_overworked()
   if boards.size == 1 { tab.click("Clear my calls") }

@@ -19,13 +19,14 @@
   grid-template: "name load chart prospect" 1fr "doing doing chart prospect" 1fr;
   grid-template-columns: subgrid;
   row-gap: 0;
-  height: clamp(32px, 4.4vh, 60px);
+  min-height: clamp(32px, 4.4vh, 60px);
   line-height: 1.2;
 }
 
-h3, p { margin: 0; font-size: 12px; line-height: 1.25; white-space: nowrap }
+/* Words that don't fit take another line, so they can never widen a strip and its chart. */
+h3, p { margin: 0; font-size: 12px; line-height: 1.25 }
 h3 { grid-area: name; align-self: end; color: var(--crew); font-size: 14px }
-.load { grid-area: load; align-self: end; text-align: end; font-size: 13px }
+.load { grid-area: load; align-self: end; text-align: end; font-size: 13px; white-space: nowrap }
 .doing { grid-area: doing; color: var(--dim) }
 .prospect { grid-area: prospect; display: grid; align-content: center; color: var(--dim) }
 .prospect b { color: var(--text); font-size: 13px; font-weight: 600 }
@@ -61,29 +62,32 @@ polyline { fill: none; stroke: var(--crew); stroke-width: 1.5; stroke-linejoin: 
   .axis { grid-column: 1 }
 
   .strip {
-    grid-template: "name load doing prospect" auto "chart chart chart chart" clamp(16px, 9vh - 48px, 60px) / 54px 54px minmax(0, 1fr) auto;
+    --chart-height: clamp(16px, 9vh - 48px, 60px);
+    --label: minmax(54px, max-content);
+    grid-template: "name load doing prospect" auto "chart chart chart chart" var(--chart-height) / var(--label) var(--label) auto auto;
     gap: 1px 8px;
-    height: auto;
     align-items: baseline;
   }
 
   .strip > * { align-self: baseline }
   .strip .chart { align-self: stretch }
   h3, .load, .prospect b { font-size: 12.5px }
-  .doing { overflow: hidden; text-overflow: ellipsis }
-  .prospect { display: block }
+  .prospect { display: block; text-align: end }
   .prospect b { margin-right: 5px }
 }
 
-@container board (width < 500px) {
+@container board (width < 560px) {
   .doing, .prospect { font-size: 11px }
 }
 
-@media (width < 540px) {
+/* Here the words would often need a second line, so every strip has one, and the map holds still. */
+@container board (width < 500px) {
   .strip {
-    grid-template: "name load doing" auto "chart chart chart" 26px "prospect prospect prospect" auto / 54px 54px minmax(0, 1fr);
+    grid-template: "name load doing" auto "chart chart chart" var(--chart-height) "prospect prospect prospect" auto / var(--label) var(--label) minmax(0, 1fr);
     margin-bottom: 4px;
   }
+}
 
-  .prospect { text-align: end }
+@media (width < 540px) {
+  .strip { --chart-height: 26px }
 }
