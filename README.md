@@ -13,7 +13,7 @@ It's a web page with no server, written in Stet. Stet's pages are experimental, 
 
 - A shift opens on how it ended. Press **Replay the day**, or drag along the timeline.
 - A street that's set to be missed is **amber** while a neighboring crew has the room and time for it, and **red** once none does. Each truck's strip has its load, its trips to unload, and its projected finish against the tip's closing time.
-- Pick a street, and **hand it over**. Your version plays beside the recorded one, and meets the same troubles. A call replaces any about the same street from that minute on. Your calls outlast a reload, and last as long as the tab. Each tab has its own. Their list says how many there are, and on a 1920 by 1080 display it shows eleven without scrolling.
+- Pick a street on the map, or type its name in **Find a street**, in full or as the map spells it. Then **hand it over**. Your version plays beside the recorded one, and meets the same troubles. A call replaces any about the same street from that minute on. Your calls outlast a reload, and last as long as the tab. Each tab has its own. Their list says how many there are, and on a 1920 by 1080 display it shows eleven without scrolling.
 - With two boards, the list of streets and a street's card are about your version, whichever map you pick it on, and are headed **Your version**. If the street stands differently on the recorded board at that minute, its card adds **As recorded**.
 - **Best calls** (or the B key) pauses, and shows the best way to share out the amber streets at this minute, and what waiting would cost. **Make these calls** makes them yours, just as if you had made each by hand. Looking changes no call.
 - **Undo** puts the open shift's calls back as they were before your last change to them, whatever made it. It goes back one step, leaves the clock alone, and doesn't outlast a reload.

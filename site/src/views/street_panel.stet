@@ -4,6 +4,7 @@ import text_search
 import widgets/combobox
 import ../desk
 import ../display/advice
+import ../display/places
 import ../hindsight
 import ../rules/clock { time_text }
 import ../rules/forecast
@@ -50,10 +51,14 @@ view AtRisk() {
   }
 }
 
+fn is_named(street: Street, query: Str) -> Bool {
+  text_search.contains(street.label, query) or text_search.contains(places.short_name(street), query)
+}
+
 view Finder() {
   var query = ""
   live matches = Street.all
-    .filter(street => text_search.contains(street.label, @query))
+    .filter(street => is_named(street, @query))
     .sorted_by(street => street.label)
 
   <combobox.Combobox
