@@ -7,10 +7,10 @@ import ./town { Crew, Street }
 import ./world { Outlook, Span, World }
 
 pub table Status | label: Str {
-  collected | "collected"
-  on_course | "on course"
-  amber | "amber"
-  red | "red"
+  collected      | "collected"
+  on_course      | "on course"
+  amber          | "amber"
+  red            | "red"
 }
 
 pub type Forecast { statuses: List<Status> }

@@ -52,14 +52,14 @@ view AtRisk() {
 }
 
 fn is_named(street: Street, query: Str) -> Bool {
-  text_search.contains(street.label, query) or text_search.contains(places.short_name(street), query)
+  text_search.contains(street.label, query)
+    or text_search.contains(places.short_name(street), query)
 }
 
 view Finder() {
   var query = ""
-  live matches = Street.all
-    .filter(street => is_named(street, @query))
-    .sorted_by(street => street.label)
+  live matches =
+    Street.all.filter(street => is_named(street, @query)).sorted_by(street => street.label)
 
   <combobox.Combobox
     class="finder"
