@@ -72,7 +72,8 @@ The rules in this table are **proved**, for any events and any calls. Three limi
 | Weight collected equals weight aboard plus weight tipped | The three are counted separately, and always balance. No news or handover moves any weight. | | ledger.stet, world.stet |
 | The line in tonnes is close, and adds up | Each figure is less than a tenth of a tonne from the true weight, and collected and tipped are the nearest tenths. Collected equals aboard plus tipped. Aboard is never negative, and is 0.0 when the trucks are empty. | | ../display/weights.stet |
 | No truck is overloaded | No load is ever over 10,000 kg. | | ledger.stet, world.stet |
-| No street is lost or shared | Each uncollected street is on exactly one round, and a collected one is on none. A handover moves just its own street, and no other news moves any. | The order of a round isn't covered. | world.stet |
+| No street is lost or shared | Each uncollected street is on exactly one round, and a collected one is on none. A handover moves just its own street, and no other news moves any. | | world.stet |
+| A crew takes the order with the least driving | With up to five handed streets, no other order that keeps its own streets in theirs adds up to less driving, ending at the tip. With any number, its own streets keep their order, and no street is dropped or repeated. | This is of the search, and goes by the page's own reckoning of each drive. That it's given the right streets, starting point and shut lanes is only tested, as is that the crew really drives what was reckoned. | rounds.stet |
 | Forecasts use only events up to then | Two days that have the same events up to a minute have the same trucks, street colors and projected finishes at that minute. | | scene.stet |
 | Skipping is the same as living through | Skipping to a minute gives the same trucks, bins, weights and tickets as going through every minute before it. | The feed and the strips' history aren't covered. | replay.stet, solo.stet |
 | A moment looks the same however it was reached | Both boards depend only on the shift, the minute and your calls. The clock's controls and the shortcut keys never alter your calls, and a paused replay is exactly on its minute. | | controls.stet, session.stet |

@@ -99,11 +99,17 @@ pub fn Truck.take_on(edit self, street: Street) {
 // The crew finishes any street that it's lifting, and plans the rest afresh. It starts from the
 // town's list, so if it's given several streets at once, it doesn't matter which it hears of first.
 pub fn Truck.order_round(edit self, shut: [Lane]) {
+  claim every street: Street { @round.count_of(street) == Int((old @round).has(street)) }
+  claim identical(self, Truck { ..old self, round: @round })
+
   streets = Street.all.filter(street => @round.has(street))
   lifting = streets.filter(street => @is_lifting(street))
   ahead = streets.filter(street => not @is_lifting(street))
   own = ahead.filter(street => street.crew == @crew)
   handed = ahead.filter(street => street.crew != @crew)
+  prove every street: Street { Street.all.count_of(street) == 1 }
+  prove every street: Street { streets.count_of(street) == Int(@round.has(street)) }
+  prove is_permutation(streets, lifting + ahead) and is_permutation(ahead, own + handed)
   @round = lifting + rounds.order(Atlas(ahead, shut), @junction, own, handed)
 }
 

@@ -243,6 +243,17 @@ fn World.hand_over(edit self, street: Street, crew: Crew) {
 }
 
 fn World.order_round(edit self, crew: Crew) {
+  claim identical(self, World { ..old self, trucks: @trucks })
+  claim every each: Crew {
+    identical(@truck(each).place(), (old self).truck(each).place())
+  }
+
+  claim every street: Street {
+    every each: Crew {
+      @truck(each).round.has(street) == (old self).truck(each).round.has(street)
+    }
+  }
+
   @trucks[Int(crew)].order_round(@conditions.shut_for_the_day())
 }
 
