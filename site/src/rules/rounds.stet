@@ -113,7 +113,6 @@ fn Search.best(edit self, from: Junction, done: Int, left: Int) -> Frozen<Way> {
   var best: Frozen<Way>? = none
   if done < @kept.size { best = @by_way_of(@kept[done], from, done + 1, left, best) }
   for index in 0..@loose.size {
-    invariant identical(self, Search { ..old self, known: @known })
     invariant to_do.is_best_so_far(best, index)
 
     if is_in(left, index) {

@@ -225,9 +225,6 @@ fn World.hand_over(edit self, street: Street, crew: Crew) {
   holder = @holder(street) else return
   @trucks[Int(holder)].give_up(street)
   prove can_finish_its_job(@trucks[Int(holder)], @ledger.load(holder), @bins)
-  prove every each: Crew {
-    can_finish_its_job(@trucks[Int(each)], @ledger.load(each), @bins)
-  }
 
   prove @trucks[Int(crew)].round.count_of(street) == 0
   prove every each: Crew { has_no_repeats(@trucks[Int(each)].round) }

@@ -78,10 +78,6 @@ proof fn what_comes_first(kept: [Street], loose: [Street], left: Int) {
       fits(round, kept, loose, left)
         == (kept.first() == first and fits(round[1..], kept[1..], loose, left))
     }
-  } by {
-    if round.size > 0 {
-      filter_join([round[0]], round[1..], street => not loose.has(street))
-    }
   }
 
   claim every round: List<Street> {
@@ -108,11 +104,6 @@ proof fn a_loose_one_comes_first(
   claim fits(round, kept, loose, left)
     == (is_in(left, index) and fits(round[1..], kept, loose, left - (1 << index)))
 
-  prove round == [round[0]] + round[1..]
-
-  filter_join([round[0]], round[1..], street => not loose.has(street))
-  prove round.filter(street => not loose.has(street))
-    == round[1..].filter(street => not loose.has(street))
   prove every other in 0..loose.size { (loose[other] == loose[index]) == (other == index) }
   prove every other in 0..loose.size {
     round.count_of(loose[other]) == round[1..].count_of(loose[other]) + Int(other == index)
