@@ -34,7 +34,7 @@ pub fn order(atlas: Atlas, from: Junction, own: [Street], handed: [Street]) -> L
   round
 }
 
-pub spec fn are_distinct(kept: [Street], loose: [Street]) -> Bool {
+spec fn are_distinct(kept: [Street], loose: [Street]) -> Bool {
   every street: Street { kept.count_of(street) + loose.count_of(street) <= 1 }
 }
 

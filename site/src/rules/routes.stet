@@ -62,7 +62,7 @@ pub fn usual_minutes(from: Junction, to: Junction) -> Int {
 }
 
 // The end at which a crew would start a street, if nothing is blocked.
-pub fn nearer_end(street: Street, from: Junction) -> Junction {
+fn nearer_end(street: Street, from: Junction) -> Junction {
   if usual_minutes(from, street.to) < usual_minutes(from, street.from) {
     street.to
   } else {
