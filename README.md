@@ -12,18 +12,18 @@ It's a web page with no server, written in Stet. Stet's pages are experimental, 
 ## Using it
 
 - A shift opens on how it ended. Press **Replay the day**, or drag along the timeline.
-- A street that's set to be missed is **amber** while a neighboring crew has the room and time for it, and **red** once none does. Each truck's strip has its load, its trips to unload, and its projected finish against the tip's closing time.
+- A street that's set to be missed is **amber** while a neighboring crew has the room and time for it, and **red** once none does. Each truck's strip has its load, its trips to unload, and its projected finish against the tip's closing time. The four strips share their board's axis at any width, and their words take another line if need be.
 - Pick a street on the map, or type its name in **Find a street**, in full or as the map spells it. Then **hand it over**. Your version plays beside the recorded one, and meets the same troubles. A call replaces any about the same street from that minute on. Your calls outlast a reload, and last as long as the tab. Each tab has its own. Their list says how many there are, and on a 1920 by 1080 display it shows eleven without scrolling.
 - With two boards, the list of streets and a street's card are about your version, whichever map you pick it on, and are headed **Your version**. If the street stands differently on the recorded board at that minute, its card adds **As recorded**.
 - **Best calls** (or the B key) pauses, and shows the best way to share out the amber streets at this minute, and what waiting would cost. **Make these calls** makes them yours, just as if you had made each by hand. Looking changes no call.
 - **Undo** puts the open shift's calls back as they were before your last change to them, whatever made it. It goes back one step, leaves the clock alone, and doesn't outlast a reload.
-- **Try the rescue** makes the calls that would have saved the whole day, and **Last calls** has the last chance for each street by itself. **Help** lists the keys.
+- **Try the rescue** makes the calls that would have saved the whole day, and **Last calls** has the last chance for each street by itself. Its **Try it** adds to your calls, so clear them first to try that street alone. **Help** lists the keys.
 
 The boards, the feed and the best calls know only what had been heard by the minute on the clock, and believe an estimate until it's corrected. The timeline, the last calls and the card that says how the day ends use hindsight.
 
 ## Tonnes and kilograms
 
-The line at the top of each board is in **tonnes**, always to one decimal. Point at it, or reach it with Tab, to see it in exact **kilograms**, for that board and the minute on the clock. They follow the clock as the day plays. If you're only pointing, a key hides them until you point again. Every other weight is in kilograms: the trucks' loads, the feed and its tickets, a street's card, and what your version leaves aboard overnight.
+The line at the top of each board is in **tonnes**, always to one decimal. Point at it, or reach it with Tab, to see it in exact **kilograms**, for that board and the minute on the clock. They follow the clock as the day plays. If you're only pointing, a key hides them until you point again. Touch alone doesn't show the kilograms. Every other weight is in kilograms: the trucks' loads, the feed and its tickets, a street's card, and what your version leaves aboard overnight.
 
 The line adds up in tonnes too, which it wouldn't if each figure were rounded by itself. Collected and tipped go to the nearest tenth, with 50 kg rounding up, and aboard is the difference. So aboard isn't always the nearest tenth, but it's always less than a tenth from the true weight.
 
@@ -33,9 +33,11 @@ A truck holds 10,000 kg, lifts 4 bins a minute, and takes the quickest open rout
 
 A crew that's **handed a street** finishes any that it's lifting. It then works its round in the order that takes the least driving, ending at the tip, and allowing for lanes known to be shut for the day. Its own streets keep their usual order, and it starts each street at the nearer end. In a tie its own street comes first, and then the handed one that the town lists first. This is exact with **up to five** other crews' streets to order, not counting one that it's lifting. With more, it fits them in one at a time, as the town lists them, each wherever it then adds the least driving. It orders its round only when it's handed a street, and keeps that order if a lane is shut later, or a street is taken from it.
 
+Bins weigh what was last heard of their district when a crew starts on them. So a call that has a street started sooner or later can change its weight.
+
 A street is **collected** once its bins are lifted, even if its load never reaches the tip. So Tuesday's Cheapside is never amber, though its 1,120 kg stays on Cedar overnight.
 
-Crews order their streets by driving alone, and don't reckon on a trip to unload or on a lane that will reopen. So, rarely, a red street turns amber again with no news. A crew waits for a lane where it stands, and doesn't unload meanwhile.
+Crews order their streets by driving alone, and don't reckon on a trip to unload or on a lane that will reopen. So, rarely, a red street turns amber again with no news, as it can beyond five handed streets. A crew waits for a lane where it stands, and doesn't unload meanwhile.
 
 A **late finish** is the minute at which a crew's last load would reach the tip's gate, if it were told at the minute on the clock that the tip would stay open for it. It finishes any street or unloading that it's in, or its drive to the next junction, and goes on by the rules above. It still has to wait for a repair, or for a lane that it needs to reach its streets or the tip, but it stands idle for no other reason. So the finish slips a minute for each minute that the crew really stays at the depot, and it can run past midnight. The strip's words, its finish mark and its dotted line all follow this. After closing the words are "Didn't finish", and the mark and the line go on. A strip ends at 17:00, and a later mark is drawn at its edge.
 
@@ -53,11 +55,11 @@ A **plan** hands some amber streets to neighboring crews, each street once, all 
 
 A plan's call replaces one that you made about the same street at this minute, as any call does, and the plan allows for that. A street that isn't handed over counts as saved if its own crew then gets to it.
 
-**The cost of waiting** is how many streets the best plan would save at each later minute, with no more news or calls. Each step ends on the minute before the number first falls below it, so a number that comes back later isn't listed. Picking a step moves the clock there, where more news may have come.
+**The cost of waiting** is how many streets the best plan would save at each later minute, with no more news or calls. Each step ends on the minute before the number first falls below it, so a number that comes back later isn't listed. Picking a step moves the clock there, where more news may have come. With no plan there's no cost of waiting, though a later minute may have one.
 
 With more than twelve amber streets, the plan and the steps are the **best found**, and say so. A search at a step's own minute can then find a different number.
 
-The card follows the clock, the shift and your calls until you close it or make its calls, and shows no advice while the day plays. At Monday's hardest minutes the plan took under half a second in Chromium, and its steps under two. A version with a dozen amber streets behind Tuesday's closed bridges took 3 seconds, and 50 for the steps. The page stays usable meanwhile.
+The card follows the clock, the shift and your calls until you close it or make its calls, and shows no advice while the day plays. At Monday's hardest minutes the plan took under half a second in Chromium, and its steps under two. A version with thirteen streets at risk behind Tuesday's closed bridges took 9 seconds, and 105 for the steps. The page stays usable meanwhile.
 
 ## Its rules
 
@@ -73,7 +75,7 @@ The rules in this table are **proved**, for any events and any calls. Three limi
 | The line in tonnes is close, and adds up | Each figure is less than a tenth of a tonne from the true weight, and collected and tipped are the nearest tenths. Collected equals aboard plus tipped. Aboard is never negative, and is 0.0 when the trucks are empty. | | ../display/weights.stet |
 | No truck is overloaded | No load is ever over 10,000 kg. | | ledger.stet, world.stet |
 | No street is lost or shared | Each uncollected street is on exactly one round, and a collected one is on none. A handover moves just its own street, and no other news moves any. | | world.stet |
-| A crew takes the order with the least driving | With up to five handed streets, no other order that keeps its own streets in theirs adds up to less driving, ending at the tip. With any number, its own streets keep their order, and no street is dropped or repeated. | This is of the search, and goes by the page's own reckoning of each drive. That it's given the right streets, starting point and shut lanes is only tested, as is that the crew really drives what was reckoned. | rounds.stet |
+| A crew takes the order with the least driving | With up to five handed streets, no other order that keeps its own streets in theirs adds up to less driving, ending at the tip. With any number, the streets that it orders are all there once, with its own still in their order. | This is of the search, and goes by the page's own reckoning of each drive. That it's given the right streets, starting point and shut lanes is only tested, as is that the crew really drives what was reckoned. | rounds.stet |
 | Forecasts use only events up to then | Two days that have the same events up to a minute have the same trucks, street colors and projected finishes at that minute. | | scene.stet |
 | Skipping is the same as living through | Skipping to a minute gives the same trucks, bins, weights and tickets as going through every minute before it. | The feed and the strips' history aren't covered. | replay.stet, solo.stet |
 | A moment looks the same however it was reached | Both boards depend only on the shift, the minute and your calls. The clock's controls and the shortcut keys never alter your calls, and a paused replay is exactly on its minute. | | controls.stet, session.stet |
@@ -95,12 +97,13 @@ These are **only tested**, mostly on generated days that are full of trouble:
 
 - The crews' choices. With no more news, a crew that sets out for a street collects it and tips its load. It starts each job where it stands, enters no blocked lane, and is never idle when thinking again would find it something to do.
 - The routes and the neighbors, against a slower way of finding them.
-- The order of a round, by driving out every order that the rule allows, with up to five handed streets and with lanes shut. So are its ties, the rule beyond five, and that streets handed to one crew at one minute give the same day in any order.
+- That a crew really drives least in the order that it picks, by driving out every order that the rule allows, in rounds that have under a thousand, with and without shut lanes. So are its ties, the rule beyond five, and that streets handed to one crew at one minute give the same day in any order.
 - That a late finish counts no time in which the crew could be working. A test follows each dotted line, and finds the repair or the blocked lane behind every standstill.
 - The finishes that are in time, and that some handover saves an amber street without costing another, by replaying the whole day.
 - The last calls and the minute at which each day was lost, by trying every later minute of the four shifts, with the calls made at once and one at a time.
 - That Best calls finds the best plan, and that it comes true, by replaying the whole day for every possible plan wherever up to four streets are amber. With more, its plan is replayed and compared with known answers, mostly Monday's.
 - The cost of waiting, against known answers and a search at every minute.
+- That the strips stay in line and keep their words, at 22 widths from 320 to 3,840.
 - All that the page draws, and that each control asks for the right change. Page tests read back the figures, the lists and the drawings. One plays, skips and rewinds past three calls, and one checks both boards after each of many random steps, reloads among them.
 
 ## The code
