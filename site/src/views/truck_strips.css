@@ -80,8 +80,14 @@ polyline { fill: none; stroke: var(--crew); stroke-width: 1.5; stroke-linejoin: 
   .doing, .prospect { font-size: 11px }
 }
 
-/* Here the words would often need a second line, so every strip has one, and the map holds still. */
-@container board (width < 500px) {
+/* Words that wrapped only now and then would make the map jump as the day plays. So a late crew's
+   finish always has two lines here, and on a still narrower board every finish has its own. */
+@container board (450px <= width < 500px) {
+  .late .prospect span { display: block }
+  .late .prospect b { margin-right: 0 }
+}
+
+@container board (width < 450px) {
   .strip {
     grid-template: "name load doing" auto "chart chart chart" var(--chart-height) "prospect prospect prospect" auto / var(--label) var(--label) minmax(0, 1fr);
     margin-bottom: 4px;
