@@ -1,6 +1,7 @@
 import test_tabs { BrowserTab, becomes_true, css, open_tab, role, wait }
 import ./helpers {
-  ask_for_advice, await_advice, board_picture, clock_on, hand_over, open_at, scrub_to,
+  ask_for_advice, await_advice, board_picture, clock_on, hand_over, open_at, pick, scrub_to,
+  switch_to,
 }
 
 with test_tabs
@@ -10,13 +11,6 @@ fn headline(tab: BrowserTab) -> Text { tab.texts(css(".best .headline")).join(""
 fn steps(tab: BrowserTab) -> Text { tab.texts(css(".steps li")).join(", ") }
 
 fn last_finish(tab: BrowserTab) -> Text { tab.texts(css(".share .prospect")).max() else "none" }
-
-fn open_shift_at(shift: Str, hour: Int, minute: Int) -> BrowserTab {
-  tab = open_tab("/")
-  tab.click(role(:tab, shift))
-  scrub_to(tab, hour, minute)
-  tab
-}
 
 test "late on Monday, the plan names each crew's streets and those left over" {
   set_time_limit(120s)
@@ -42,7 +36,7 @@ test "late on Monday, the plan names each crew's streets and those left over" {
 
 test "Thursday has no calls when it's lost, and two once the tip's closing is known" {
   set_time_limit(120s)
-  tab = open_shift_at("Thursday Gale warning", 11, 48)
+  tab = open_at(11, 48, shift: :gale)
   ask_for_advice(tab)
   expect headline(tab) == "Nothing is at risk" and tab.count(css(".best button")) == 1
 
@@ -55,7 +49,7 @@ test "Thursday has no calls when it's lost, and two once the tip's closing is kn
 
 test "picking a step moves the clock there, and the advice follows" {
   set_time_limit(120s)
-  tab = open_shift_at("Wednesday After the holiday", 10, 10)
+  tab = open_at(10, 10, shift: :holiday)
   ask_for_advice(tab)
   expect headline(tab) == "Saves 4 of 4 at risk" and last_finish(tab).starts_with("Finish 13:53")
   expect steps(tab) == "4 until 12:23, 3 until 12:46, 1 until 13:38, then none"
@@ -70,7 +64,7 @@ test "picking a step moves the clock there, and the advice follows" {
 // Birch can't do Kiln Lane, so the plan hands it back, though Damson will still miss three.
 test "a taking crew that would still be short says so, and names no finish" {
   set_time_limit(120s)
-  tab = open_shift_at("Thursday Gale warning", 12, 37)
+  tab = open_at(12, 37, shift: :gale)
   hand_over(tab, "kiln_lane", "Birch")
   ask_for_advice(tab)
   expect tab.texts(css(".share > *")) == ["Damson", "Still 3 streets short", "Kiln Lane"]
@@ -95,10 +89,10 @@ type Change = minute | shift | calls
 
 test "advice is never shown for another minute, shift or set of calls" {
   set_time_limit(120s)
-  tab = open_shift_at("Thursday Gale warning", 13, 40)
-  tab.click(role(:tab, "Monday Burst hose"))
+  tab = open_at(13, 40, shift: :gale)
+  switch_to(tab, :hose)
   scrub_to(tab, 13, 40)
-  tab.click(css("[data-street=friars_walk] text"))
+  pick(tab, "friars_walk")
   ask_for_advice(tab)
   expect headline(tab) == "Saves 3 of 11 at risk" and steps(tab).starts_with("3 until 13:40")
 
@@ -107,7 +101,7 @@ test "advice is never shown for another minute, shift or set of calls" {
     () => {
       match each(Change.all) {
         :minute => tab.click("Forward 1 minute")
-        :shift => tab.click(role(:tab, "Thursday Gale warning"))
+        :shift => switch_to(tab, :gale)
         :calls => tab.click("Hand over to Cedar")
       }
 

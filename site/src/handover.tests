@@ -1,5 +1,7 @@
 import test_tabs { css, role, wait }
-import ./helpers { board_picture, clock_on, hand_over, kilograms_on, open_at, scrub_to }
+import ./helpers {
+  board_picture, clock_on, hand_over, kilograms_on, open_at, pick, scrub_to, switch_to,
+}
 
 with test_tabs
 
@@ -27,9 +29,7 @@ test "each crew says whether it could take a street" {
 // doesn't.
 test "a crew that's too full says so" {
   set_time_limit(120s)
-  tab = open_at(7, 0)
-  tab.click(role(:tab, "Wednesday After the holiday"))
-  scrub_to(tab, 12, 0)
+  tab = open_at(12, 0, shift: :holiday)
   hand_over(tab, "dyers_lane", "Damson")
   hand_over(tab, "silver_street", "Damson")
   tab.click("Pick another street")
@@ -41,10 +41,8 @@ test "a crew that's too full says so" {
 // Alder has no room for its own Well Street, whether or not it takes Lark Rise.
 test "a crew that would still be a street short doesn't promise time to spare" {
   set_time_limit(120s)
-  tab = open_at(7, 0)
-  tab.click(role(:tab, "Wednesday After the holiday"))
-  scrub_to(tab, 8, 35)
-  tab.click(css("[data-street=lark_rise] text"))
+  tab = open_at(8, 35, shift: :holiday)
+  pick(tab, "lark_rise")
   expect tab.texts(css(".answers .crew-alder p"))
     == ["Alder Has room and time for it, but would still be 1 street short."]
 
@@ -107,8 +105,8 @@ test "a handover belongs to its own shift" {
   set_time_limit(120s)
   tab = open_at(12, 15)
   hand_over(tab, "weir_lane", "Birch")
-  tab.click(role(:tab, "Tuesday Bridge strike"))
+  switch_to(tab, :bridge)
   expect tab.count(css(".board")) == 1 and tab.count(css(".situation")) == 0
-  tab.click(role(:tab, "Monday Burst hose"))
+  switch_to(tab, :hose)
   expect tab.count(css(".board")) == 2
 }

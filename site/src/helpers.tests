@@ -1,13 +1,26 @@
+// What the page tests share.
 import test_tabs { BrowserTab, becomes_true, css, open_tab, role, wait }
 import ./rules/clock { at }
+import ./rules/shifts { Shift }
 import ./rules/town { Crew }
 
 pub fn scrub_to(tab: BrowserTab, hour: Int, minute: Int) {
   tab.type("Time of day", "{at(hour, minute)}")
 }
 
-pub fn open_at(hour: Int, minute: Int) -> BrowserTab {
+pub fn switch_to(tab: BrowserTab, shift: Shift) {
+  tab.click(role(:tab, "{shift.weekday} {shift.title}"))
+}
+
+// The page opens on Monday by itself.
+pub fn open_shift(shift: Shift) -> BrowserTab {
   tab = open_tab("/")
+  if shift != :hose { switch_to(tab, shift) }
+  tab
+}
+
+pub fn open_at(hour: Int, minute: Int, shift: Shift = :hose) -> BrowserTab {
+  tab = open_shift(shift)
   scrub_to(tab, hour, minute)
   tab
 }
@@ -39,17 +52,19 @@ pub fn kilograms_on(tab: BrowserTab, id: Str) -> Text {
   line
 }
 
+// Clicks a street's name on one board's map.
+pub fn pick(tab: BrowserTab, street: Str, board: Str = "recorded") {
+  tab.click(css("#{board} [data-street={street}] text"))
+}
+
 pub fn hand_over(tab: BrowserTab, street: Str, crew: Str) {
-  tab.click(css("#recorded [data-street={street}] text"))
+  pick(tab, street)
   tab.click("Hand over to {crew}")
 }
 
-// Opens a shift, and waits for its review.
-pub fn open_reviewed(shift: Str) -> BrowserTab {
-  tab = open_tab("/")
-  tab.click(role(:tab, shift))
+// The rescue and the last calls are worked out after a shift opens.
+pub fn await_review(tab: BrowserTab) {
   expect becomes_true(30s, () => tab.is_visible("Try the rescue"))
-  tab
 }
 
 // Waits for the plan, and for its steps if it has any.

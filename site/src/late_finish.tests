@@ -1,14 +1,8 @@
 import test_tabs { BrowserTab, becomes_true, css, open_tab, role, wait }
-import ./helpers { clock_on, hand_over, open_at, scrub_to }
+import ./helpers { clock_on, hand_over, open_at, open_shift, pick, scrub_to, switch_to }
 import ./rules/town { Street }
 
 with test_tabs
-
-fn open_shift(shift: Str) -> BrowserTab {
-  tab = open_tab("/")
-  tab.click(role(:tab, shift))
-  tab
-}
 
 fn words(tab: BrowserTab, strip: Str) -> List<Text> { tab.texts(css("{strip} .prospect > *")) }
 
@@ -44,13 +38,13 @@ test "a late finish slips a minute for each minute that its crew stays at the de
 
 test "a late finish doesn't leap when its crew gets home" {
   set_time_limit(120s)
-  tab = open_shift("Wednesday After the holiday")
+  tab = open_shift(:holiday)
   for (minute, finish) in [(5, "14:57"), (6, "14:58"), (20, "15:12"), (30, "15:22")] {
     scrub_to(tab, 14, minute)
     expect words(tab, ".strip.crew-alder")[0] == "Finish {finish}"
   }
 
-  tab.click(role(:tab, "Tuesday Bridge strike"))
+  switch_to(tab, :bridge)
   scrub_to(tab, 14, 12)
   expect words(tab, ".strip.crew-cedar") == ["Finish 16:22", "1h 52m late, 4 streets short"]
   scrub_to(tab, 14, 13)
@@ -59,8 +53,7 @@ test "a late finish doesn't leap when its crew gets home" {
 
 test "after closing, the mark and the dotted line go on" {
   alder = ".strip.crew-alder"
-  tab = open_shift("Wednesday After the holiday")
-  scrub_to(tab, 14, 32)
+  tab = open_at(14, 32, shift: :holiday)
   expect words(tab, alder) == ["Didn't finish", "1 street short"]
 
   // Well Street's 1,400 kg would reach the gate at 15:24, and be tipped 55 minutes later.
@@ -77,9 +70,8 @@ test "a truck that's out for the day has no late finish" {
 
 // Alder is empty, and one trip would do for both Dyers Lane and its own last street.
 test "after closing, a crew that has room for a street says that it has no time" {
-  tab = open_shift("Wednesday After the holiday")
-  scrub_to(tab, 14, 32)
-  tab.click(css("#recorded [data-street=dyers_lane] text"))
+  tab = open_at(14, 32, shift: :holiday)
+  pick(tab, "dyers_lane")
   expect tab.texts(css(".answers .crew-alder p"))
     == ["Alder No time. Wouldn't reach the tip until 15:57."]
 }
@@ -87,8 +79,7 @@ test "after closing, a crew that has room for a street says that it has no time"
 test "a late finish looks the same whether it was played, skipped or rewound to" {
   set_time_limit(120s)
   alder = ".strip.crew-alder"
-  tab = open_shift("Wednesday After the holiday")
-  scrub_to(tab, 14, 0)
+  tab = open_at(14, 0, shift: :holiday)
   tab.click("Play")
   expect becomes_true(10s, () => clock_on(tab) == "14:20")
   wait(50ms)
@@ -108,8 +99,7 @@ test "a late finish looks the same whether it was played, skipped or rewound to"
 test "a late finish goes on past midnight" {
   set_time_limit(240s)
   cedar = "#tried .strip.crew-cedar"
-  tab = open_shift("Wednesday After the holiday")
-  scrub_to(tab, 6, 30)
+  tab = open_at(6, 30, shift: :holiday)
   for street in Street.all[..11] { hand_over(tab, street.name, "Cedar") }
 
   scrub_to(tab, 12, 0)

@@ -1,17 +1,34 @@
 import json
 import test_tabs { BoundingBox, BrowserTab, css, open_tab, role, wait }
-import ./helpers { ask_for_advice, hand_over, open_at, open_reviewed, scrub_to, tonnes_on }
+import ./helpers {
+  ask_for_advice, await_review, hand_over, open_at, open_shift, pick, scrub_to, tonnes_on,
+}
 import ./rules/clock { at }
 import ./rules/controls { Notebook }
 import ./rules/events { Call }
 import ./rules/routes
+import ./rules/shifts { Shift }
 import ./rules/town { Crew, Street }
 
 with test_tabs
 
+fn is_inside(inner: BoundingBox, outer: BoundingBox) -> Bool {
+  inner.x >= outer.x
+    and inner.y >= outer.y
+    and inner.x + inner.width <= outer.x + outer.width
+    and inner.y + inner.height <= outer.y + outer.height
+}
+
+fn overlap(one: BoundingBox, other: BoundingBox) -> Bool {
+  across = min(one.x + one.width, other.x + other.width) - max(one.x, other.x)
+  down = min(one.y + one.height, other.y + other.height) - max(one.y, other.y)
+  across > 1.0 and down > 1.0
+}
+
 test "both versions fit the width of a phone, a laptop and a wall" {
   set_time_limit(120s)
-  tab = open_reviewed("Monday Burst hose")
+  tab = open_shift(:hose)
+  await_review(tab)
   tab.click("Try the rescue")
   for (width, height) in [(390, 800), (1024, 768), (1920, 1080)] {
     tab.resize(width, height)
@@ -24,7 +41,7 @@ test "on a phone, picking a street brings the crews' answers into view" {
   set_time_limit(120s)
   tab = open_at(12, 15)
   tab.resize(390, 800)
-  tab.click(css("[data-street=weir_lane] text"))
+  pick(tab, "weir_lane")
   wait(1s)
   answers = tab.bounding_box(css(".answers"))
   expect answers.y >= 0.0 and answers.y + answers.height <= tab.bounding_box(css(".transport")).y
@@ -32,9 +49,7 @@ test "on a phone, picking a street brings the crews' answers into view" {
 
 test "the strips label noon, clear of the closing time even when that's 13:00" {
   set_time_limit(120s)
-  tab = open_at(7, 0)
-  tab.click(role(:tab, "Thursday Gale warning"))
-  scrub_to(tab, 7, 0)
+  tab = open_at(7, 0, shift: :gale)
   hand_over(tab, "weir_lane", "Birch")
   for (minute, closing) in [(14, "14:30"), (15, "13:00")] {
     scrub_to(tab, 12, minute)
@@ -57,7 +72,7 @@ test "on a laptop, Monday's whole plan and its first step show beside the map" {
   for (hour, minute) in [(12, 10), (13, 19)] {
     // Picking a street can scroll the column away from the advice.
     scrub_to(tab, hour, minute)
-    tab.click(css("[data-street=weir_lane] text"))
+    pick(tab, "weir_lane")
     ask_for_advice(tab)
     column = tab.bounding_box(css("aside"))
     for part in [".best .headline", ".steps li:first-child", "#recorded .map"] {
@@ -85,11 +100,6 @@ test "the kilograms show on the screen, clear of the tonnes, on a phone and on a
   }
 }
 
-fn expect_within(tab: BrowserTab, target: Str, container: Str) {
-  (inner, outer) = (tab.bounding_box(target), tab.bounding_box(css(container)))
-  expect inner.y >= outer.y and inner.y + inner.height <= outer.y + outer.height
-}
-
 test "Monday's eleven calls all show on a wall, and their count and buttons on a laptop" {
   set_time_limit(240s)
   tab = open_at(12, 10)
@@ -104,30 +114,18 @@ test "Monday's eleven calls all show on a wall, and their count and buttons on a
     column = tab.bounding_box(css("aside"))
     expect column.y >= 0.0 and column.y + column.height <= F64(height)
     for part in [css(".call-count"), css(".calls"), "Play both", "Clear my calls"] {
-      expect_within(tab, part, "aside")
+      expect is_inside(tab.bounding_box(part), column)
     }
 
     if width == 1920 {
-      expect_within(tab, css(".calls li:first-child"), ".calls")
-      expect_within(tab, css(".calls li:last-child"), ".calls")
+      list = tab.bounding_box(css(".calls"))
+      expect is_inside(tab.bounding_box(css(".calls li:first-child")), list)
+      expect is_inside(tab.bounding_box(css(".calls li:last-child")), list)
     }
   }
 
   scrub_to(tab, 15, 30)
   expect tonnes_on(tab, "tried") == "58.1 t collected = 3.6 aboard + 54.5 tipped"
-}
-
-fn is_inside(inner: BoundingBox, outer: BoundingBox) -> Bool {
-  inner.x >= outer.x
-    and inner.y >= outer.y
-    and inner.x + inner.width <= outer.x + outer.width
-    and inner.y + inner.height <= outer.y + outer.height
-}
-
-fn overlap(one: BoundingBox, other: BoundingBox) -> Bool {
-  across = min(one.x + one.width, other.x + other.width) - max(one.x, other.x)
-  down = min(one.y + one.height, other.y + other.height) - max(one.y, other.y)
-  across > 1.0 and down > 1.0
 }
 
 // The axis runs from 06:30 to 17:00.
@@ -160,18 +158,19 @@ fn expect_whole_words(tab: BrowserTab, board: Str) {
 test "at 1024 by 768, a late crew's strip is in line with the others, and can be read" {
   set_time_limit(120s)
   (shift, hour, minute, closing) = each(
-    ("Tuesday Bridge strike", 12, 30, at(14, 30)),
-    ("Monday Burst hose", 11, 0, at(14, 30)),
-    ("Thursday Gale warning", 12, 30, at(13, 0)),
+    (Shift.bridge, 12, 30, at(14, 30)),
+    (Shift.hose, 11, 0, at(14, 30)),
+    (Shift.gale, 12, 30, at(13, 0)),
   )
-  tab = open_reviewed(shift)
+  tab = open_shift(shift)
+  await_review(tab)
   tab.resize(1024, 768)
   tab.click("Try the rescue")
   scrub_to(tab, hour, minute)
   for board in ["recorded", "tried"] {
     expect_strips_on_the_axis(tab, board, at(hour, minute), closing)
     expect_whole_words(tab, board)
-    if shift.starts_with("Tuesday") {
+    if shift == :bridge {
       expect tab.texts(css("#{board} .strip.crew-cedar :is(.doing, .prospect > *)"))
         == ["Stopped until 13:45", "Finish 16:06", "1h 36m late, 4 streets short"]
       expect tab.texts(css("#{board} .strip.crew-birch .doing")) == ["Driving to the depot"]

@@ -1,5 +1,5 @@
-import test_tabs { BrowserTab, becomes_true, css, role, wait }
-import ./helpers { board_picture, clock_on, hand_over, open_at, scrub_to }
+import test_tabs { BrowserTab, becomes_true, css, open_tab, role, wait }
+import ./helpers { board_picture, clock_on, hand_over, open_at, scrub_to, switch_to }
 
 with test_tabs
 
@@ -84,14 +84,23 @@ test "scrubbing pauses the replay" {
   expect clock_on(tab) == "07:00" and tab.is_visible("Play")
 }
 
+test "each shift has a tab, with its weekday and its trouble" {
+  expect open_tab("/").texts(role(:tab)) == [
+    "Monday Burst hose",
+    "Tuesday Bridge strike",
+    "Wednesday After the holiday",
+    "Thursday Gale warning",
+  ]
+}
+
 test "each shift keeps its own place, and changing shift pauses" {
   set_time_limit(120s)
   tab = open_at(9, 0)
   tab.click("Play")
-  tab.click(role(:tab, "Tuesday Bridge strike"))
+  switch_to(tab, :bridge)
   wait(1s)
   expect clock_on(tab) == "15:30"
-  tab.click(role(:tab, "Monday Burst hose"))
+  switch_to(tab, :hose)
   wait(1s)
   expect clock_on(tab) == "09:00"
 }

@@ -1,11 +1,11 @@
 // What a crew answers, and how the day ends, once it has handed streets to put in order.
 import test_tabs { BrowserTab, css, open_tab, role }
-import ./helpers { hand_over, open_at, scrub_to }
+import ./helpers { hand_over, open_at, pick, scrub_to }
 
 with test_tabs
 
 fn answer_for(tab: BrowserTab, street: Str, crew: Str) -> Text {
-  tab.click(css("#recorded [data-street={street}] text"))
+  pick(tab, street)
   tab.texts(css(".answers .crew-{crew} p")).join("")
 }
 
@@ -54,17 +54,10 @@ test "Birch has time for a fifth street at 12:10" {
   expect ending_on(tab) == "6 missed, not 11"
 }
 
-fn open_tuesday_at(hour: Int, minute: Int) -> BrowserTab {
-  tab = open_tab("/")
-  tab.click(role(:tab, "Tuesday Bridge strike"))
-  scrub_to(tab, hour, minute)
-  tab
-}
-
 // Town Bridge is known to be shut for the day from 10:24, and Iron Bridge from 10:55.
 test "Cedar doesn't go the long way round the shut bridges for Rye Close" {
   set_time_limit(120s)
-  tab = open_tuesday_at(10, 55)
+  tab = open_at(10, 55, shift: :bridge)
   for (hour, minute) in [(10, 55), (10, 59), (11, 0)] {
     scrub_to(tab, hour, minute)
     expect answer_for(tab, "rye_close", "cedar")
@@ -82,7 +75,7 @@ test "Cedar doesn't go the long way round the shut bridges for Rye Close" {
 
 test "nor does Birch for Silver Street, with two other streets to fit in" {
   set_time_limit(120s)
-  tab = open_tuesday_at(9, 49)
+  tab = open_at(9, 49, shift: :bridge)
   hand_over(tab, "gas_street", "Birch")
   hand_over(tab, "weir_lane", "Birch")
   scrub_to(tab, 11, 23)

@@ -58,9 +58,7 @@ test "trips to unload are drawn where they happen, whether past or projected" {
 }
 
 test "an early closing shows only once it has been announced" {
-  tab = open_at(7, 0)
-  tab.click(role(:tab, "Thursday Gale warning"))
-  scrub_to(tab, 12, 14)
+  tab = open_at(12, 14, shift: :gale)
   expect tab.is_visible("Tip closes 14:30")
   scrub_to(tab, 12, 15)
   expect tab.is_visible("Tip closes 13:00")

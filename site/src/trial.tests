@@ -1,5 +1,5 @@
 import test_tabs { css, role, wait }
-import ./helpers { clock_on, hand_over, open_at, scrub_to }
+import ./helpers { clock_on, hand_over, open_at, scrub_to, switch_to }
 
 with test_tabs
 
@@ -24,7 +24,7 @@ test "her list counts the open shift's calls, whatever the minute" {
   expect tab.texts(css(".call-count")) == ["2 calls"]
   tab.click("Take back Keep Street at 12:10")
   expect tab.texts(css(".call-count")) == ["1 call"]
-  tab.click(role(:tab, "Tuesday Bridge strike"))
+  switch_to(tab, :bridge)
   expect tab.count(css(".call-count")) == 0
 }
 
@@ -36,9 +36,7 @@ test "a bad call is shown with what it costs" {
 
 // Cedar is a street further on when its tire goes, so it ends up with 88 bins aboard and not 80.
 test "a call that strands more refuse on a truck says so" {
-  tab = open_at(7, 0)
-  tab.click(role(:tab, "Tuesday Bridge strike"))
-  scrub_to(tab, 6, 30)
+  tab = open_at(6, 30, shift: :bridge)
   hand_over(tab, "corn_street", "Alder")
   expect tab.texts(css(".trial .cost")) == ["Leaves 112 kg more aboard overnight."]
 }
@@ -71,19 +69,19 @@ test "her calls outlast a reload, in every shift" {
   set_time_limit(120s)
   tab = open_at(13, 30)
   hand_over(tab, "keep_street", "Cedar")
-  tab.click(role(:tab, "Tuesday Bridge strike"))
+  switch_to(tab, :bridge)
   scrub_to(tab, 13, 0)
   hand_over(tab, "dyers_lane", "Birch")
 
   tab.reload()
   expect tab.texts(css(".call")) == ["13:30 Keep Street → Cedar"]
   expect tab.texts(css(".trial p")) == ["10 missed, not 11", "Saves Keep Street."]
-  tab.click(role(:tab, "Tuesday Bridge strike"))
+  switch_to(tab, :bridge)
   expect tab.texts(css(".call")) == ["13:00 Dyers Lane → Birch"]
 
   tab.click("Clear my calls")
   tab.reload()
-  tab.click(role(:tab, "Tuesday Bridge strike"))
+  switch_to(tab, :bridge)
   expect tab.count(css(".board")) == 1
 }
 

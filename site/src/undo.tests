@@ -1,5 +1,7 @@
 import test_tabs { css, role }
-import ./helpers { board_picture, clock_on, hand_over, open_at, open_reviewed, scrub_to }
+import ./helpers {
+  await_review, board_picture, clock_on, hand_over, open_at, open_shift, scrub_to, switch_to,
+}
 
 with test_tabs
 
@@ -29,7 +31,8 @@ test "Undo brings back a call that was taken back or cleared" {
 
 test "Undo takes back the whole rescue, and leaves the clock at its minute" {
   set_time_limit(120s)
-  tab = open_reviewed("Thursday Gale warning")
+  tab = open_shift(:gale)
+  await_review(tab)
   tab.click("Try the rescue")
   expect tab.count(css(".call")) == 3
   tab.click("Undo")
@@ -41,15 +44,15 @@ test "each shift has its own Undo, and what it brings back outlasts a reload" {
   tab = open_at(13, 30)
   hand_over(tab, "keep_street", "Cedar")
   tab.click("Clear my calls")
-  tab.click(role(:tab, "Tuesday Bridge strike"))
+  switch_to(tab, :bridge)
   expect tab.is_disabled("Undo")
   scrub_to(tab, 13, 0)
   hand_over(tab, "dyers_lane", "Birch")
 
-  tab.click(role(:tab, "Monday Burst hose"))
+  switch_to(tab, :hose)
   tab.click("Undo")
   tab.reload()
   expect tab.texts(css(".call")) == ["13:30 Keep Street → Cedar"] and tab.is_disabled("Undo")
-  tab.click(role(:tab, "Tuesday Bridge strike"))
+  switch_to(tab, :bridge)
   expect tab.texts(css(".call")) == ["13:00 Dyers Lane → Birch"]
 }

@@ -1,11 +1,12 @@
 import test_tabs { css, role }
-import ./helpers { clock_on, open_reviewed, scrub_to }
+import ./helpers { await_review, clock_on, open_shift, scrub_to }
 
 with test_tabs
 
 test "Monday was lost at 12:43, and its rescue saves all eleven streets" {
   set_time_limit(120s)
-  tab = open_reviewed("Monday Burst hose")
+  tab = open_shift(:hose)
+  await_review(tab)
   expect tab.texts(css(".verdict .headline")) == ["The day was lost at 12:43"]
   expect tab.has_text(
     css(".verdict"),
@@ -23,7 +24,8 @@ test "Monday was lost at 12:43, and its rescue saves all eleven streets" {
 
 test "the rescue leaves broken-down Alder where it stands" {
   set_time_limit(120s)
-  tab = open_reviewed("Monday Burst hose")
+  tab = open_shift(:hose)
+  await_review(tab)
   tab.click("Try the rescue")
   for id in ["recorded", "tried"] {
     expect tab.attribute(css("#{id} .truck.crew-alder"), "transform") == "translate(180.0 65.7)"
@@ -32,7 +34,8 @@ test "the rescue leaves broken-down Alder where it stands" {
 
 test "Thursday was lost before the wall could have known" {
   set_time_limit(120s)
-  tab = open_reviewed("Thursday Gale warning")
+  tab = open_shift(:gale)
+  await_review(tab)
   expect tab.has_text(css(".verdict"), "The first warning came 27 min too late, at 12:15.")
   tab.click("Go to 11:48")
   expect clock_on(tab) == "11:48"
@@ -42,7 +45,8 @@ test "Thursday was lost before the wall could have known" {
 // Three streets go amber at 12:15. Two have their last call at 12:16, and the other at 12:21.
 test "the scrubber shows how many streets were at risk through the day" {
   set_time_limit(120s)
-  tab = open_reviewed("Thursday Gale warning")
+  tab = open_shift(:gale)
+  await_review(tab)
   expect tab.attribute(css(".timeline .status-amber"), "points") == "735,0 735,3 930,3 930,0"
   expect tab.attribute(css(".timeline .status-red"), "points")
     == "737,0 737,2 742,2 742,3 930,3 930,0"
@@ -52,7 +56,8 @@ test "the scrubber shows how many streets were at risk through the day" {
 // Birch and Damson are both back at the depot, but only Damson is a neighbor of Tanner Row.
 test "the last calls are listed in order of time, and trying one saves its street" {
   set_time_limit(120s)
-  tab = open_reviewed("Tuesday Bridge strike")
+  tab = open_shift(:bridge)
+  await_review(tab)
   tab.click("Last calls")
   cells = tab.texts(css(".last-calls tbody :is(td, th)")).filter(cell => not cell.is_empty())
   expect cells.chunks(5).map(row => row.join(", ")) == [
@@ -73,7 +78,8 @@ test "the last calls are listed in order of time, and trying one saves its stree
 
 test "a red street leads back to its last call" {
   set_time_limit(120s)
-  tab = open_reviewed("Monday Burst hose")
+  tab = open_shift(:hose)
+  await_review(tab)
   tab.click("Keep Street")
   tab.click("13:34")
   expect clock_on(tab) == "13:34" and tab.has_text(css(".answers"), "Would finish 14:30, 0 min")

@@ -1,14 +1,10 @@
 // The list of streets and a street's card say which version they're about.
 import test_tabs { BrowserTab, css }
-import ./helpers { hand_over, open_at, open_reviewed, scrub_to }
+import ./helpers { await_review, hand_over, open_at, open_shift, pick, scrub_to }
 import ./rules/town { Street }
 import ./display/places { short_name }
 
 with test_tabs
-
-fn pick(tab: BrowserTab, board: Str, street: Str) {
-  tab.click(css("#{board} [data-street={street}] text"))
-}
 
 fn headings(tab: BrowserTab) -> List<Text> { tab.texts(css("#streets :is(h2, h3)")) }
 
@@ -16,22 +12,23 @@ fn as_recorded(tab: BrowserTab) -> List<Text> { tab.texts(css("#streets .as-reco
 
 test "after Monday's rescue, a street that's red as recorded doesn't just say Collected" {
   set_time_limit(120s)
-  tab = open_reviewed("Monday Burst hose")
+  tab = open_shift(:hose)
+  await_review(tab)
   tab.click("Try the rescue")
   scrub_to(tab, 15, 30)
   expect headings(tab) == ["Your version", "Missed"]
   for board in ["recorded", "tried"] {
-    pick(tab, board, "keep_street")
+    pick(tab, "keep_street", board)
     expect headings(tab) == ["Your version", "Keep Street at 15:30"]
     expect tab.has_text(css(".situation"), "Collected: 81 bins, 1,134 kg")
     expect as_recorded(tab) == ["As recorded: red"]
-    pick(tab, board, "bailey_road")
+    pick(tab, "bailey_road", board)
     expect headings(tab) == ["Your version", "Bailey Road at 15:30"] and as_recorded(tab).is_empty()
   }
 
   scrub_to(tab, 13, 0)
   expect as_recorded(tab).is_empty()
-  pick(tab, "recorded", "keep_street")
+  pick(tab, "keep_street")
   expect tab.has_text(css(".situation"), "On course") and as_recorded(tab) == ["As recorded: amber"]
 
   tab.click("Clear my calls")
@@ -69,7 +66,7 @@ test "a card gives the recorded map's color just when her map has another" {
     for street in Street.all {
       (was, now) = (recorded[short_name(street)], tried[short_name(street)])
       if not kinds.add((was, now)) { continue }
-      pick(tab, "recorded", street.name)
+      pick(tab, street.name)
       expect headings(tab).first() == "Your version"
       expect as_recorded(tab).join("") == if was == now { "" } else { "As recorded: {was}" }
       if was != now { _ = said.add(was) }

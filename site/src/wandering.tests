@@ -2,7 +2,7 @@
 // boards back after every step.
 import random { Rng }
 import test_tabs { BrowserTab, css, open_tab, role, wait }
-import ./helpers { clock_on, hand_over, kilograms_on, scrub_to, tonnes_on }
+import ./helpers { clock_on, hand_over, kilograms_on, scrub_to, switch_to, tonnes_on }
 import ./rules/clock { Minute, day_end, day_start, time_text }
 import ./rules/events { Call, Event }
 import ./rules/forecast { Status }
@@ -85,7 +85,7 @@ test "whatever she does, the boards show just the record, the minute and her cal
   for step in [Step.scrub, :call] + steps {
     if step == :change_shift {
       (open, other) = (other, open)
-      tab.click(role(:tab, "{open.shift.weekday} {open.shift.title}"))
+      switch_to(tab, open.shift)
       expect_wall(tab, open)
     }
 

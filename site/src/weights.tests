@@ -1,5 +1,5 @@
 import test_tabs { BrowserTab, css, open_tab, role, wait }
-import ./helpers { clock_on, hand_over, kilograms_on, open_at, scrub_to, tonnes_on }
+import ./helpers { clock_on, hand_over, kilograms_on, open_at, scrub_to, switch_to, tonnes_on }
 
 with test_tabs
 
@@ -33,9 +33,7 @@ test "the line adds up at a minute when the nearest tenths don't" {
 
 test "Tab reaches the line and shows its kilograms, and each shift has its own weights" {
   set_time_limit(120s)
-  tab = open_tab("/")
-  tab.click(role(:tab, "Tuesday Bridge strike"))
-  scrub_to(tab, 10, 0)
+  tab = open_at(10, 0, shift: :bridge)
   expect tonnes_on(tab, "recorded") == "37.0 t collected = 37.0 aboard + 0.0 tipped"
 
   // The shift's panel is the one stop between Help and the line.
@@ -50,7 +48,7 @@ test "Tab reaches the line and shows its kilograms, and each shift has its own w
 
   scrub_to(tab, 15, 30)
   expect tonnes_on(tab, "recorded") == "53.9 t collected = 1.1 aboard + 52.8 tipped"
-  tab.click(role(:tab, "Wednesday After the holiday"))
+  switch_to(tab, :holiday)
   expect tonnes_on(tab, "recorded") == "68.4 t collected = 0.0 aboard + 68.4 tipped"
 }
 
