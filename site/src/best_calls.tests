@@ -1,7 +1,7 @@
 import test_tabs { BrowserTab, becomes_true, css, open_tab, role, wait }
 import ./helpers {
-  ask_for_advice, await_advice, board_picture, clock_on, hand_over, open_at, pick, scrub_to,
-  switch_to,
+  ask_for_advice, await_advice, await_review, board_picture, clock_on, hand_over, open_at,
+  open_shift, pick, scrub_to, switch_to,
 }
 
 with test_tabs
@@ -68,6 +68,58 @@ test "a taking crew that would still be short says so, and names no finish" {
   hand_over(tab, "kiln_lane", "Birch")
   ask_for_advice(tab)
   expect tab.texts(css(".share > *")) == ["Damson", "Still 3 streets short", "Kiln Lane"]
+}
+
+test "a plan names a street that it saves with no call" {
+  set_time_limit(120s)
+  tab = open_at(9, 1, shift: :gale)
+  hand_over(tab, "lock_view", "Birch")
+  scrub_to(tab, 9, 26)
+  hand_over(tab, "dyers_lane", "Damson")
+  scrub_to(tab, 9, 58)
+  hand_over(tab, "silver_street", "Damson")
+  hand_over(tab, "well_street", "Damson")
+  hand_over(tab, "kiln_lane", "Birch")
+  ask_for_advice(tab)
+  expect headline(tab) == "Saves 2 of 2 at risk"
+  expect tab.texts(css(".share > *")) == ["Cedar", "Finish 12:35, 1h 55m to spare", "Well Street"]
+  expect tab.texts(css(".also")) == ["Also saved, with no call: Silver Street."]
+}
+
+test "an amber street can have no harmless plan and no steps, and have both a minute later" {
+  set_time_limit(120s)
+  tab = open_at(8, 17, shift: :gale)
+  hand_over(tab, "abbey_road", "Damson")
+  scrub_to(tab, 8, 45)
+  hand_over(tab, "park_road", "Damson")
+  hand_over(tab, "ferry_lane", "Alder")
+  ask_for_advice(tab)
+  expect tab.texts(css(".best p")) == [
+    "Saves 0 of 1 at risk",
+    "No calls were found that would save a street and do no harm.",
+    "Left over: Park Road.",
+  ]
+  expect tab.count(css(".steps")) == 0
+
+  scrub_to(tab, 8, 46)
+  await_advice(tab)
+  expect headline(tab) == "Saves 1 of 1 at risk"
+  expect tab.texts(css(".share :is(h3, .taken)")) == ["Birch", "Park Road"]
+  expect steps(tab) == "1 until 13:38, then none"
+}
+
+test "with just one street at risk, Best calls says when that one is red" {
+  set_time_limit(120s)
+  tab = open_shift(:gale)
+  await_review(tab)
+  tab.click("Try the rescue")
+  tab.click("Take back Gas Street at 11:48")
+  expect tab.texts(css(".trial .headline")) == ["1 missed, not 3"]
+
+  scrub_to(tab, 13, 0)
+  ask_for_advice(tab)
+  expect headline(tab) == "The 1 at risk is red"
+  expect tab.texts(css(".left-over")) == ["Left over: Gas Street."]
 }
 
 test "the key pauses and advises, and playing on hides the advice" {

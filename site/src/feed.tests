@@ -1,4 +1,4 @@
-import test_tabs { css }
+import test_tabs { BrowserTab, css }
 import ./helpers { clock_on, hand_over, open_at, scrub_to }
 
 with test_tabs
@@ -25,6 +25,25 @@ test "without the lifts, it has just the news and tickets so far" {
     "Alder broken down until 08:30",
     "Clover Road blocked until 08:20",
   ]
+}
+
+// The entries that have some words in their titles, each with its time. The newest comes first.
+fn entries_with(tab: BrowserTab, words: Str) -> List<Text> {
+  entries = tab.texts(css(".feed li :is(time, b)")).chunks(2).map(parts => parts.join(" "))
+  entries.filter(entry => entry.contains(words))
+}
+
+test "Wednesday's feed reports heavy bins, a repair and the tip's closing, each at its minute" {
+  tab = open_at(15, 30, shift: :holiday)
+  expect entries_with(tab, "28 kg in") == ["06:55 Bins weigh 28 kg in Old Town"]
+  expect entries_with(tab, "moving again") == ["11:00 Cedar is moving again"]
+  expect entries_with(tab, "The tip") == ["14:30 The tip has closed"]
+}
+
+test "Thursday's feed announces the early closing, and has the tip close only then" {
+  tab = open_at(15, 30, shift: :gale)
+  expect entries_with(tab, "The tip")
+    == ["13:00 The tip has closed", "12:15 The tip will close at 13:00"]
 }
 
 test "an entry takes the replay to its minute" {

@@ -82,3 +82,22 @@ test "nor does Birch for Silver Street, with two other streets to fit in" {
   expect answer_for(tab, "silver_street", "birch")
     == "Birch Has room and time. Would finish 14:16, 14 min to spare."
 }
+
+// Iron Bridge is shut for the day at 10:55.
+test "a crew keeps its order when a lane is shut later, though another would then be quicker" {
+  set_time_limit(120s)
+  finish = css("#tried .strip.crew-alder .prospect b")
+  tab = open_at(10, 40, shift: :bridge)
+  hand_over(tab, "fish_street", "Alder")
+  for (hour, minute, words) in [
+    (10, 54, "Finish 13:19"), (10, 55, "Finish 13:34"), (11, 30, "Finish 13:34"),
+  ] {
+    scrub_to(tab, hour, minute)
+    expect tab.texts(finish) == [words]
+  }
+
+  tab.click("Clear my calls")
+  scrub_to(tab, 10, 55)
+  hand_over(tab, "fish_street", "Alder")
+  expect tab.texts(finish) == ["Finish 13:31"]
+}

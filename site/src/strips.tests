@@ -1,5 +1,5 @@
 import test_tabs { css, role }
-import ./helpers { hand_over, open_at, scrub_to }
+import ./helpers { await_review, hand_over, open_at, open_shift, scrub_to }
 
 with test_tabs
 
@@ -44,6 +44,28 @@ test "a crew isn't said to be driving to a street that has been handed to anothe
   hand_over(tab, "mill_lane", "Damson")
   expect tab.texts(css(".strip.crew-birch .doing"))
     == ["Driving to Mill Lane", "Driving to a junction"]
+}
+
+test "a crew pulls out of a street that's taken from it half done, and goes on to its next" {
+  tab = open_at(6, 45)
+  hand_over(tab, "bailey_road", "Cedar")
+  for minute in 45..=48 {
+    scrub_to(tab, 6, minute)
+    expect tab.texts(css("#tried .strip.crew-alder .doing"))
+      == [if minute < 48 { "Pulling out" } else { "Lifting on Moat Lane" }]
+  }
+}
+
+test "a broken-down truck with no streets left still has a load that's not tipped" {
+  set_time_limit(120s)
+  words = css("#tried .strip.crew-alder :is(.doing, .load, .prospect > *)")
+  tab = open_shift(:hose)
+  await_review(tab)
+  tab.click("Try the rescue")
+  scrub_to(tab, 12, 44)
+  expect tab.texts(words) == ["Out for the day", "3,598 kg", "Won't finish", "load not tipped"]
+  scrub_to(tab, 15, 30)
+  expect tab.texts(words) == ["Out for the day", "3,598 kg", "Didn't finish", "load not tipped"]
 }
 
 // Cedar's tickets are at 09:55 and 12:27, each after 22 minutes of driving and 10 of unloading.

@@ -76,6 +76,24 @@ test "the last calls are listed in order of time, and trying one saves its stree
   expect tab.texts(css(".trial p")) == ["3 missed, not 4", "Saves Dyers Lane."]
 }
 
+test "trying a last call adds to her calls, so it may save its street only once they're cleared" {
+  set_time_limit(120s)
+  tab = open_shift(:hose)
+  await_review(tab)
+  for street in ["Falcon Way", "Weir Lane"] {
+    tab.click("Last calls")
+    tab.click("Try {street}")
+  }
+
+  expect tab.texts(css(".call")) == ["13:25 Falcon Way → Birch", "13:29 Weir Lane → Birch"]
+  expect tab.texts(css(".trial p")) == ["10 missed, not 11", "Saves Falcon Way."]
+
+  tab.click("Clear my calls")
+  tab.click("Last calls")
+  tab.click("Try Weir Lane")
+  expect tab.texts(css(".trial p")) == ["10 missed, not 11", "Saves Weir Lane."]
+}
+
 test "a red street leads back to its last call" {
   set_time_limit(120s)
   tab = open_shift(:hose)

@@ -37,6 +37,20 @@ test "after Monday's rescue, a street that's red as recorded doesn't just say Co
   expect headings(tab) == ["At risk at 13:00"]
 }
 
+// Damson starts Fish Street before the news that Old Town's bins are heavy.
+test "a call can change what a street weighs, and its card then adds no As recorded" {
+  set_time_limit(120s)
+  tab = open_at(15, 30, shift: :holiday)
+  pick(tab, "fish_street")
+  expect tab.has_text(css(".situation"), "Collected: 88 bins, 2,640 kg.")
+
+  scrub_to(tab, 6, 30)
+  hand_over(tab, "fish_street", "Damson")
+  scrub_to(tab, 15, 30)
+  expect tab.has_text(css(".situation"), "Collected: 88 bins, 1,232 kg.")
+  expect as_recorded(tab).is_empty()
+}
+
 // How each street stands on one board's map, in the words of that board's tally.
 fn standings_on(tab: BrowserTab, board: Str) -> Map<Text, Text> {
   var standings = Map<Text, Text>()
