@@ -1,15 +1,12 @@
-import random { Rng }
-import ./clock { Minute, at, day_end, day_start, time_text }
+import random
+import ./clock { at, day_end, time_text }
 import ./days { troubled_days }
 import ./events { Call }
+import ./helpers { amber_streets, call_at, known_at, small_problem, two_more_for_alder }
 import ./replay { Replay, replay }
 import ./routes
 import ./shifts { Shift }
 import ./town { Crew }
-
-pub fn known_at(shift: Shift, minute: Minute, calls: [Call] = []) -> Briefing {
-  Briefing(shifts.record(shift), calls, minute)
-}
 
 fn summary(briefing: Briefing) -> Text {
   best = best_plan(briefing)
@@ -31,7 +28,7 @@ test "the best plans on the recorded days are the ticket's" {
 }
 
 test "the best plan builds on her earlier calls" {
-  calls = [Call { at: at(12, 10), street: :keep_street, crew: :cedar }]
+  calls = [call_at(12, 10, :keep_street, :cedar)]
   expect summary(known_at(:hose, at(12, 50), calls)) == "10 of 10 by 14:25"
 }
 
@@ -44,11 +41,6 @@ fn ending_with(known: Briefing, made: [Call]) -> Replay {
   })
 
   replay(known.news + (kept + made).map(call => call.event()), day_end)
-}
-
-fn amber_streets(known: Briefing) -> List<Street> {
-  colors = Forecast(known.world())
-  Street.all.filter(street => colors.status(street) == :amber)
 }
 
 fn every_plan(known: Briefing) -> List<List<Call>> {
@@ -105,35 +97,6 @@ fn expect_no_plan_is_better(known: Briefing) {
   expect model_score(known, untouched, best.calls) == scores.min()
 }
 
-// She hands streets about at random, half of them at the very minute that she asks.
-fn with_random_calls(known: Briefing, count: Int, edit rng: Rng) -> Briefing {
-  var meddled = copy known
-  for _ in 0..count {
-    minute = if rng.chance(0.5) {
-      known.minute
-    } else {
-      max(known.minute - rng.below(90), day_start)
-    }
-
-    street = rng.choice(known.world().uncollected()) else break
-    crew = rng.choice(Crew.all.filter(it => routes.is_neighbor(it, street))) else break
-    meddled = meddled.with_calls([Call { at: minute, street, crew }])
-  }
-
-  meddled
-}
-
-// The first of some random minutes that has amber streets, but few enough for the model.
-pub fn small_problem(day: [events.Event], edit rng: Rng) -> Briefing? {
-  for _ in 0..12 {
-    minute = at(8, 0) + rng.below(350)
-    known = with_random_calls(Briefing(day, [], minute), rng.below(8), edit rng)
-    if 1 <= amber_streets(known).size <= 4 { return known }
-  }
-
-  none
-}
-
 test "on a troubled day, the best plan comes true and no other is better" (seed: Int) {
   set_time_limit(240s)
   var rng = random.new(seed)
@@ -150,10 +113,6 @@ test "in her version of a recorded day, the best plan comes true and no other is
   if small_problem(shifts.record(shift), edit rng) is some(known) {
     expect_no_plan_is_better(known)
   }
-}
-
-pub fn call_at(hour: Int, minute: Int, street: Street, crew: Crew) -> Call {
-  Call { at: at(hour, minute), street, crew }
 }
 
 test "a crew can give one street and take another" {
@@ -198,11 +157,6 @@ test "an amber street is left over if handing it on would do harm" {
   expect amber_streets(known).size == 1 and summary(known) == "0 of 1 by no call"
   expect_no_plan_is_better(known)
 }
-
-pub const two_more_for_alder: List<Call> = [
-  call_at(7, 45, :lark_rise, :alder),
-  call_at(7, 45, :elm_grove, :alder),
-]
 
 test "with twelve amber streets the plan is certain, and with thirteen it's the best found" {
   set_time_limit(120s)

@@ -1,16 +1,9 @@
 import ./clock { Minute, at }
-import ./shifts
-
-fn monday(minute: Minute, calls: [Call] = []) -> Briefing {
-  Briefing(shifts.record(:hose), calls, minute)
-}
-
-fn calls_at(minute: Minute, handovers: [(Street, Crew)]) -> List<Call> {
-  handovers.map(((street, crew)) => Call { at: minute, street, crew })
-}
+import ./helpers { call_at, known_at }
 
 fn try_on_monday(minute: Minute, handovers: [(Street, Crew)]) -> Plan? {
-  Plan.of(monday(minute), calls_at(minute, handovers))
+  calls = handovers.map(((street, crew)) => Call { at: minute, street, crew })
+  Plan.of(known_at(:hose, minute), calls)
 }
 
 // From the depot, Cedar needs 9 minutes to reach Keep Street, 18 for its bins and 29 to the tip.
@@ -28,16 +21,10 @@ test "a plan hands only amber streets to neighbors, once each, in order and at t
   expect try_on_monday(noon, [(:weir_lane, :birch), (:weir_lane, :cedar)]) is none
   expect try_on_monday(noon, [(:keep_street, :damson)]) is none
   expect try_on_monday(noon, [(:gas_street, :birch)]) is none
-  expect Plan.of(monday(noon), calls_at(at(12, 9), [(:keep_street, :cedar)])) is none
+  expect Plan.of(known_at(:hose, noon), [call_at(12, 9, :keep_street, :cedar)]) is none
 }
 
 test "streets that are each amber don't make a plan if there's no time for both" {
   expect try_on_monday(at(13, 30), [(:archer_row, :cedar)]) is not none
   expect try_on_monday(at(13, 30), [(:keep_street, :cedar), (:archer_row, :cedar)]) is none
-}
-
-test "a briefing leaves out later news and later calls" {
-  later = calls_at(at(12, 10), [(:keep_street, :cedar)])
-  expect monday(at(12, 9), later) == monday(at(12, 9)) and monday(at(12, 9)).news.size == 7
-  expect monday(at(12, 10), later).calls == later and monday(at(12, 10)).news.size == 8
 }

@@ -5,6 +5,10 @@ import ./world { Span }
 
 fn review_of(shift: Shift) -> Review { review(shifts.record(shift)) }
 
+fn rescue_of(shift: Shift) -> Rescue {
+  review_of(shift).rescue else panic("every shift can be saved")
+}
+
 // These helpers replay whole days, and so share none of the search's short cuts.
 fn missed_with(shift: Shift, calls: [Call]) -> List<Street> {
   replay(shifts.record(shift) + calls.map(call => call.event()), day_end).world.uncollected()
@@ -34,7 +38,7 @@ test "each recorded day is lost at its known minute, and has its known last call
 
 test "a rescue leaves no street uncollected" {
   shift = each(Shift.all)
-  rescue = review_of(shift).rescue else panic("every shift can be saved")
+  rescue = rescue_of(shift)
   expect rescue.calls.map(call => call.street) == missed_with(shift, [])
   expect rescue.calls.all(call => call.at == rescue.at)
   expect saves(shift, rescue.calls) and missed_with(shift, rescue.calls).is_empty()
@@ -49,6 +53,13 @@ test "a last call saves its street, and no later handover does" {
       expect not Crew.all.any(crew => saves(shift, [Call { at: later, street: miss.street, crew }]))
     }
   }
+}
+
+// A search only borrows its towns, so it's passed to the check and can't be returned.
+fn with_search(shift: Shift, check: fn(Search, Rescue)) {
+  day = shifts.record(shift)
+  worlds = every_minute(day)
+  check(Search { day, worlds, missed: missed_with(shift, []) }, rescue_of(shift))
 }
 
 // Adds each set of missed streets that a crew could take, as a bit for each street. It builds
@@ -90,14 +101,12 @@ fn covers_every_street(search: Search, loads_by_crew: [Set<Int>]) -> Bool {
 // The card says "until then", and names the crews.
 test "at any minute before a rescue, the same crews could have saved every street" {
   set_time_limit(120s)
-  shift = each(Shift.all)
-  rescue = review_of(shift).rescue else panic("every shift can be saved")
-  worlds = every_minute(shifts.record(shift))
-  search = Search { day: shifts.record(shift), worlds, missed: missed_with(shift, []) }
-  crews = Crew.all.filter(crew => rescue.calls.any(call => call.crew == crew))
-  for world in worlds[..rescue.at - clock.day_start] {
-    expect can_share_out(search, world, search.missed, crews)
-  }
+  with_search(each(Shift.all), (search, rescue) => {
+    crews = Crew.all.filter(crew => rescue.calls.any(call => call.crew == crew))
+    for world in search.worlds[..rescue.at - clock.day_start] {
+      expect can_share_out(search, world, search.missed, crews)
+    }
+  })
 }
 
 fn can_share_out(search: Search, world: World, streets: [Street], crews: [Crew]) -> Bool {
@@ -112,13 +121,10 @@ fn can_share_out(search: Search, world: World, streets: [Street], crews: [Crew])
 
 test "at any minute after a rescue, no way of sharing out the streets saves them all" {
   set_time_limit(120s)
-  shift = each(Shift.all)
-  rescue = review_of(shift).rescue else panic("every shift can be saved")
-  worlds = every_minute(shifts.record(shift))
-  missed = missed_with(shift, [])
-  search = Search { day: shifts.record(shift), worlds, missed }
-  expect can_all_be_saved(search, rescue.at)
-  for later in rescue.at + 1..=day_end { expect not can_all_be_saved(search, later) }
+  with_search(each(Shift.all), (search, rescue) => {
+    expect can_all_be_saved(search, rescue.at)
+    for later in rescue.at + 1..=day_end { expect not can_all_be_saved(search, later) }
+  })
 }
 
 // Like add_loads, but each further street is handed over only as the crew finishes one. So it's
@@ -162,12 +168,11 @@ fn can_all_be_saved_in_turn(search: Search, worlds: [World]) -> Bool {
 
 test "nor does handing them over one at a time, in any order" {
   set_time_limit(240s)
-  shift = each(Shift.all)
-  rescue = review_of(shift).rescue else panic("every shift can be saved")
-  worlds = every_minute(shifts.record(shift))[rescue.at - clock.day_start..]
-  search = Search { day: shifts.record(shift), worlds, missed: missed_with(shift, []) }
-  expect not can_all_be_saved_in_turn(search, worlds[1..])
-  expect can_all_be_saved_in_turn(search, worlds[..1])
+  with_search(each(Shift.all), (search, rescue) => {
+    worlds = search.worlds[rescue.at - clock.day_start..]
+    expect not can_all_be_saved_in_turn(search, worlds[1..])
+    expect can_all_be_saved_in_turn(search, worlds[..1])
+  })
 }
 
 test "Monday isn't called lost while calls made one at a time would still save every street" {

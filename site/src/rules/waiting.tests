@@ -1,7 +1,7 @@
 import random
-import ./best_calls { call_at, known_at, small_problem, two_more_for_alder }
 import ./clock { at, time_text }
 import ./days { troubled_days }
+import ./helpers { call_at, known_at, small_problem, two_more_for_alder }
 
 fn steps_from(known: Briefing) -> List<Text> {
   waiting = cost_of_waiting(known, best_plan(known))
