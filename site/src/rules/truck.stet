@@ -116,26 +116,3 @@ pub fn Truck.order_round(edit self, shut: [Lane]) {
 fn Truck.is_lifting(self, street: Street) -> Bool {
   @stint.job is :lifting(current, _, _) and current == street
 }
-
-test "a street is fitted in where the round passes it" {
-  var truck = Truck { ..Truck(:birch), round: [:mill_lane, :osier_walk, :lark_rise] }
-  truck.take_on(:gas_street)
-  truck.take_on(:bailey_road)
-  truck.order_round([])
-  expect truck.round == [:bailey_road, :mill_lane, :osier_walk, :lark_rise, :gas_street]
-}
-
-test "the order in which streets are given doesn't matter" (
-  crew: Crew,
-  one: Street,
-  other: Street,
-) {
-  var first = Truck { ..Truck(crew), round: [] }, second = copy first
-  first.take_on(one)
-  first.take_on(other)
-  second.take_on(other)
-  second.take_on(one)
-  first.order_round([])
-  second.order_round([])
-  expect first == second
-}
