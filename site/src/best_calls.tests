@@ -122,7 +122,7 @@ test "with just one street at risk, Best calls says when that one is red" {
   expect tab.texts(css(".left-over")) == ["Left over: Gas Street."]
 }
 
-test "the key pauses and advises, and playing on hides the advice" {
+test "the B key pauses and advises, and playing on hides the advice" {
   set_time_limit(120s)
   tab = open_at(13, 30)
   tab.press("p")

@@ -13,7 +13,7 @@ test "the feed starts empty, and reports each street as it's finished" {
   ]
 }
 
-test "without the lifts, it has just the news and tickets so far" {
+test "without the lifts, the feed has just the news and tickets so far" {
   tab = open_at(9, 55)
   tab.click("Bin lifts")
   expect tab.texts(css(".feed li b")) == [
@@ -46,7 +46,7 @@ test "Thursday's feed announces the early closing, and has the tip close only th
     == ["13:00 The tip has closed", "12:15 The tip will close at 13:00"]
 }
 
-test "an entry takes the replay to its minute" {
+test "an entry in the feed takes the replay to its minute" {
   tab = open_at(12, 0)
   tab.click(css(".feed .kind-blockage button"))
   expect clock_on(tab) == "07:12"

@@ -73,7 +73,7 @@ test "Cedar doesn't go the long way round the shut bridges for Rye Close" {
   }
 }
 
-test "nor does Birch for Silver Street, with two other streets to fit in" {
+test "Birch doesn't go the long way round the shut bridges for a third street" {
   set_time_limit(120s)
   tab = open_at(9, 49, shift: :bridge)
   hand_over(tab, "gas_street", "Birch")

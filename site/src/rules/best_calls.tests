@@ -15,7 +15,7 @@ fn summary(briefing: Briefing) -> Text {
   "{best.saved.size} of {best.at_risk()} by {last_finish}"
 }
 
-test "the best plans on the recorded days are the ticket's" {
+test "on the recorded days, the best plans save their known numbers by their known times" {
   expect summary(known_at(:hose, at(12, 10))) == "11 of 11 by 14:04"
   expect summary(known_at(:hose, at(10, 52))) == "5 of 5 by 13:24"
   expect summary(known_at(:hose, at(12, 50))) == "10 of 11 by 14:24"
@@ -32,8 +32,8 @@ test "the best plan builds on her earlier calls" {
   expect summary(known_at(:hose, at(12, 50), calls)) == "10 of 10 by 14:25"
 }
 
-// The model below is written from the ticket. It replays the whole day for every possible plan, and
-// shares nothing with the search or with Plan.
+// The model below follows the rules of a plan in README.md. It replays the whole day for every
+// possible plan, and shares nothing with the search or with Plan.
 
 fn ending_with(known: Briefing, made: [Call]) -> Replay {
   kept = known.calls.filter(call => {

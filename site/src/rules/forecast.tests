@@ -89,7 +89,10 @@ test "some handover saves an amber street at no cost, and none saves a red one" 
   expect Forecast(moment.world).status(street) == if can_be_saved { :amber } else { :red }
 }
 
-test "the same is true on troubled days" (seed: Int, minute: Minute) {
+test "on a troubled day, some handover saves each amber street at no cost, and none a red one" (
+  seed: Int,
+  minute: Minute,
+) {
   set_time_limit(120s)
   for day in troubled_days(seed) {
     moment = replay(day, minute)
@@ -211,7 +214,7 @@ test "a late finish counts no idle time but for a repair or a lane, on any recor
   }
 }
 
-test "nor does one on a troubled day" (seed: Int) {
+test "a late finish counts no idle time but for a repair or a lane, on a troubled day" (seed: Int) {
   set_time_limit(120s)
   for day in troubled_days(seed) {
     for minute in clock.day_start + seed.floor_mod(20)..=day_end by 20 {
@@ -254,7 +257,7 @@ test "a crew that would finish after midnight answers that it couldn't today" {
 }
 
 // Alder lifts its last bin at 12:14, reckons on the way round High Road East, and turns for home.
-test "nor is a crew that takes its last load home" {
+test "a crew that takes its last load home isn't shown finishing with time to spare" {
   day = [
     Event { at: at(12, 10), news: :blockage(:link(:high_road_east), at(12, 20)) },
     Event { at: at(12, 10), news: :tip_closing(at(12, 40)) },

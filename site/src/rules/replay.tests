@@ -50,7 +50,7 @@ fn expect_skipping_to_match(day: [Event]) {
   }
 }
 
-test "skipping gives the same town on troubled days too" (seed: Int) {
+test "on a troubled day, skipping gives the same town as living through each minute" (seed: Int) {
   for day in troubled_days(seed) { expect_skipping_to_match(day) }
 }
 

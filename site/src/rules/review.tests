@@ -166,7 +166,7 @@ fn can_all_be_saved_in_turn(search: Search, worlds: [World]) -> Bool {
   }))
 }
 
-test "nor does handing them over one at a time, in any order" {
+test "after a rescue, handing the streets over one at a time doesn't save them all, in any order" {
   set_time_limit(240s)
   with_search(each(Shift.all), (search, rescue) => {
     worlds = search.worlds[rescue.at - clock.day_start..]

@@ -134,7 +134,7 @@ test "with up to five handed streets, no other order would take a crew less driv
   expect_each_call_to_give_the_quickest_order([], edit rng)
 }
 
-test "nor would one with lanes shut for the day, even if that puts streets out of reach" (
+test "with lanes shut for the day, no other order takes less driving, even with streets cut off" (
   seed: Int,
 ) {
   set_time_limit(240s)
@@ -159,7 +159,7 @@ test "a lane that will reopen makes no difference to the order" (
   }
 }
 
-test "with more than five, each in the town's order goes wherever it then adds the least driving" (
+test "beyond five handed streets, each in turn goes wherever it then adds the least driving" (
   seed: Int,
   crew: Crew,
 ) {

@@ -9,7 +9,7 @@ fn steps_from(known: Briefing) -> List<Text> {
   waiting.steps.map(step => "{step.saved} until {time_text(step.until)}")
 }
 
-test "waiting on Monday costs what the ticket says" {
+test "waiting from 12:10 on Monday loses the eleven streets one by one, at their known minutes" {
   set_time_limit(120s)
   expect steps_from(known_at(:hose, at(12, 10))) == [
     "11 until 12:43", "10 until 12:54", "9 until 13:01", "8 until 13:08", "7 until 13:14",

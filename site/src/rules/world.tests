@@ -57,7 +57,7 @@ test "Cedar doesn't turn back from a street that has one bin left" {
   expect ending.bins_left(:chandler_road) == 0 and ending.ledger.load(:cedar) == 0
 }
 
-test "nor does any crew, when it's handed the last few bins of a street on a recorded shift" {
+test "no crew turns back when it's handed the last few bins of a street on a recorded shift" {
   set_time_limit(120s)
   record = shifts.record(each(shifts.Shift.all))
   for world in every_minute(record) {
