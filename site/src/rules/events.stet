@@ -34,7 +34,9 @@ pub data Event { at: Minute, news: News, note: Text = "" }
 pub data Call { at: Minute, street: Street, crew: Crew }
 pub Call is Json
 
-pub fn Call.event(self) -> Event { Event { at: @at, news: :handover(@street, @crew) } }
+pub fn Call.news(self) -> News { :handover(@street, @crew) }
+
+pub fn Call.event(self) -> Event { Event { at: @at, news: @news() } }
 
 // A call replaces any about the same street from its minute on.
 pub fn with_call(calls: [Call], call: Call) -> List<Call> {

@@ -88,6 +88,6 @@ fn Search.share_out(self, world: World, streets: [Street]) -> List<Call>? {
 // left on the day.
 fn Search.gets_through(self, world: World, crew: Crew) -> Bool {
   later = @day[@day.partition_point(event => event.at <= world.now)..]
-  outlook = world.outlook_given(later, crew)
-  outlook.load == 0 and outlook.left.all(street => street.crew == crew and @missed.has(street))
+  ending = world.ending_in_hindsight(later, crew)
+  ending.load == 0 and ending.left.all(street => street.crew == crew and @missed.has(street))
 }

@@ -134,7 +134,7 @@ fn Search.ending(edit self, index: Int, handed: Streets, taken: Streets) -> Endi
 fn Search.run(self, part: Part, calls: [Call]) -> Ending? {
   kept = @her_calls.filter(hers => calls.all(call => call.street != hers.street))
   due = (kept + calls).filter(call => call.crew == part.crew or part.has_had.has(call.street))
-  outlook = @start.outlook_after(due, part.crew)
+  outlook = @start.outlook_with_calls(due, part.crew)
   taken = calls.filter(call => call.crew == part.crew).map(call => call.street)
   if outlook.left.any(street => taken.has(street) or not part.as_it_is.left.has(street)) {
     return none

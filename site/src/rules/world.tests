@@ -110,7 +110,7 @@ test "ordering a round once gives the same outlook as hearing each call" (
     }
 
     for crew in Crew.all {
-      expect world.outlook_after(calls, crew) == heard.outlook(crew)
+      expect world.outlook_with_calls(calls, crew) == heard.outlook(crew)
     }
   }
 }
@@ -126,8 +126,8 @@ test "with hindsight, running one crew ends as replaying the whole day does" (
       .sorted_by(event => event.at)
     (world, ending) = (replay(so_far, minute).world, replay(so_far + later, day_end).world)
     for crew in Crew.all {
-      outlook = world.outlook_given(later, crew)
-      expect outlook.left == ending.truck(crew).round and outlook.load == ending.ledger.load(crew)
+      alone = world.ending_in_hindsight(later, crew)
+      expect alone.left == ending.truck(crew).round and alone.load == ending.ledger.load(crew)
     }
   }
 }

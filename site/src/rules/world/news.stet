@@ -27,7 +27,11 @@ pub fn World.hear(edit self, news: News) {
     }
   }
 
-  if not @is_news(news) { return }
+  if @is_news(news) { @act_on(news, orders_round: true) }
+}
+
+// Ordering a round is slow, so a trial of several calls leaves it out wherever it can't matter.
+fn World.act_on(edit self, news: News, orders_round: Bool) {
   @rouse_crews()
   match news {
     :breakdown(crew, until) => @conditions.repaired_at[Int(crew)] = until
@@ -37,7 +41,7 @@ pub fn World.hear(edit self, news: News) {
     :tip_closing(time) => @conditions.closing = time
     :handover(street, crew) => {
       @hand_over(street, crew)
-      @order_round(crew)
+      if orders_round { @order_round(crew) }
     }
   }
 }

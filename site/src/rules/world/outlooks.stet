@@ -1,9 +1,11 @@
-// Looking ahead, by running one crew forward in a copy of the town.
+// Looking ahead, by running one crew forward in a copy of the town. Each `outlook` function goes on
+// only what has been heard so far.
 part of world
 
-// How one crew's day would end if there were no more news.
+// How one crew's day would end: the streets that it would leave, and the load still aboard.
 pub data Outlook { left: List<Street>, load: Int, last_at_tip: Int?, spans: List<Span> }
 
+// This supposes that there's no more news.
 pub fn World.outlook(self, crew: Crew) -> Outlook {
   spec end = @solo_at(crew, clock.day_end)
   claim result.left == end.truck.round and result.load == end.load
@@ -26,9 +28,20 @@ pub fn World.outlook_without_closing(self, crew: Crew) -> Outlook {
   ahead.run_out(crew, events.overtime_end)
 }
 
-// The same with hindsight, given the later events in order of time. They can't include a handover,
-// since what that does depends on how far another crew has got.
-pub fn World.outlook_given(self, later: [Event], crew: Crew) -> Outlook {
+// A crew's outlook once these calls, each about a different street, have been heard in turn.
+// The only order that matters is the one that this crew makes as it's handed its last street.
+pub fn World.outlook_with_calls(self, calls: [Call], crew: Crew) -> Outlook {
+  due = calls.filter(call => @is_news(call.news()))
+  last_taken = due.find_last_where(call => call.crew == crew)
+  var ahead = copy self
+  for index, call in due { ahead.act_on(call.news(), orders_round: index == last_taken) }
+
+  ahead.run_out(crew, clock.day_end)
+}
+
+// How a crew's day would really end, given the later events in order of time. No forecast may use
+// this. The events can't include a handover, since that depends on how far another crew has got.
+pub fn World.ending_in_hindsight(self, later: [Event], crew: Crew) -> Outlook {
   require later.all(event => event.news is not :handover(_, _))
 
   var ahead = copy self
@@ -36,21 +49,6 @@ pub fn World.outlook_given(self, later: [Event], crew: Crew) -> Outlook {
     _ = ahead.run_crew(crew, event.at)
     ahead.now = event.at
     ahead.hear(event.news)
-  }
-
-  ahead.run_out(crew, clock.day_end)
-}
-
-// A crew's outlook once these calls, each about a different street, have been heard in turn.
-// Ordering a round is slow, so it's done only for this crew, as it's handed its last street.
-pub fn World.outlook_after(self, calls: [Call], crew: Crew) -> Outlook {
-  due = calls.filter(call => @can_hand_over(call.street, call.crew))
-  last_taken = due.find_last_where(call => call.crew == crew)
-  var ahead = copy self
-  for index, call in due {
-    ahead.rouse_crews()
-    ahead.hand_over(call.street, call.crew)
-    if index == last_taken { ahead.order_round(crew) }
   }
 
   ahead.run_out(crew, clock.day_end)
