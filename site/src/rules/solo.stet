@@ -64,6 +64,8 @@ pub spec fn Solo.ready(self, conditions: Conditions, now: Int) -> Solo? {
 }
 
 // The model shares the crews' choices with the code, so it says nothing of whether they're wise.
+// This never returns none. But a proof reads an optional as none if the code panics, and would
+// otherwise have to show that choosing a job can't.
 pub fn on_next_job(
   truck: Truck,
   stops: [Stop],

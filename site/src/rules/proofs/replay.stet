@@ -33,7 +33,7 @@ spec fn is_next(before: World, after: World, due: [Event], minute: Int) -> Bool 
 }
 
 spec fn is_told(untold: World, due: [Event], after: World) -> Bool {
-  identical(told(untold, due), some(after)) and (due.size > 0 or identical(after, untold))
+  identical(told(untold, due), after) and (due.size > 0 or identical(after, untold))
 }
 
 // With no more news, this town would become the one that any diary has just before this minute.
@@ -105,7 +105,7 @@ proof fn stops_in_step(
   require day.size <= Size.max_items()
   require minute <= last and is_in_step(world, minute, morning, day, last)
   require world.leads_to(untold) and untold.now == minute
-  require identical(told(untold, due_at(minute, day)), some(ahead))
+  require identical(told(untold, due_at(minute, day)), ahead)
   claim is_in_step(ahead, minute + 1, morning, day, last)
   claim if identical(ahead, untold) { is_in_step(world, minute + 1, morning, day, last) }
 

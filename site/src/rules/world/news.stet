@@ -63,8 +63,8 @@ pub fn World.hear_all(edit self, due: [Event]) -> List<Event> {
   heard
 }
 
-// The same, in a form that claims can call.
-pub fn told(world: World, due: [Event]) -> World? {
+// The same, for claims, which can't call a function that edits its argument.
+pub fn told(world: World, due: [Event]) -> World {
   var after = copy world
   _ = after.hear_all(due)
   after
