@@ -3,7 +3,7 @@
 // aboard and reach the tip before closing. Once it has set out for a street, it keeps to that one.
 import ./events { Conditions }
 import ./ledger
-import ./routes
+import ./routes { Approach }
 import ./town { Junction, Lane, Road, Street }
 
 pub const bins_a_minute = 4
@@ -64,14 +64,14 @@ fn Driver.keep_to(self, stop: Stop) -> Job? {
   if not @has_room_for(stop) { return none }
 
   // A lane that reopens can bring the other end nearer, though starting there would take too long.
-  (near, _) = try @approach(@junction, stop.street)
+  near = try @approach(@junction, stop.street)?.start
   start = try [near, stop.street.other_end(near)].first_where(end => @has_time_from(end, stop))
   @start_at(start, stop.street)
 }
 
 fn Driver.work_toward(self, stop: Stop) -> Job {
   if not @has_room_for(stop) { return @drive(:tip, :tip) }
-  (start, _) = @approach(@junction, stop.street) else return :waiting
+  start = @approach(@junction, stop.street)?.start else return :waiting
   @start_at(start, stop.street)
 }
 
@@ -122,8 +122,8 @@ fn Driver.minutes_to_clear(self, stop: Stop) -> Int? {
     from = :tip
   }
 
-  (start, way_there) = try @approach(from, stop.street)
-  minutes + way_there + (try @minutes_from_start(start, stop))
+  way_there = try @approach(from, stop.street)
+  minutes + way_there.minutes + (try @minutes_from_start(way_there.start, stop))
 }
 
 fn Driver.minutes_from_start(self, start: Junction, stop: Stop) -> Int? {
@@ -131,12 +131,8 @@ fn Driver.minutes_from_start(self, start: Junction, stop: Stop) -> Int? {
   lifting_minutes(stop.bins) + way_to_tip
 }
 
-// The end of a street that can be reached first, and how many minutes away that is.
-fn Driver.approach(self, from: Junction, street: Street) -> (Junction, Int)? {
-  if @blocked.has(:street(street)) { return none }
-  one = try @minutes_between(from, street.from)
-  other = try @minutes_between(from, street.to)
-  if other < one { (street.to, other) } else { (street.from, one) }
+fn Driver.approach(self, from: Junction, street: Street) -> Approach? {
+  routes.approach(street, @blocked, end => @minutes_between(from, end))
 }
 
 fn Driver.minutes_between(self, from: Junction, to: Junction) -> Int? {

@@ -154,11 +154,9 @@ data Leg { minutes: Int, end: Junction }
 
 // A crew passes over a street that it can't get to, and so drives nowhere for it.
 fn leg(atlas: Atlas, from: Junction, street: Street) -> Leg {
-  passed_over = Leg { minutes: 0, end: from }
-  if atlas.shut.has(:street(street)) { return passed_over }
-  one = atlas.minutes(from, street.from) else return passed_over
-  other = atlas.minutes(from, street.to) else return passed_over
-  Leg { minutes: min(one, other), end: if other < one { street.from } else { street.to } }
+  way_there = routes.approach(street, atlas.shut, end => atlas.minutes(from, end))
+    else return Leg { minutes: 0, end: from }
+  Leg { minutes: way_there.minutes, end: street.other_end(way_there.start) }
 }
 
 // Nor does it drive to a tip that it's cut off from.

@@ -61,13 +61,16 @@ pub fn usual_minutes(from: Junction, to: Junction) -> Int {
   usual_routes[Int(to)][Int(from)]?.minutes else panic("every junction can be reached")
 }
 
-// The end at which a crew would start a street, if nothing is blocked.
-fn nearer_end(street: Street, from: Junction) -> Junction {
-  if usual_minutes(from, street.to) < usual_minutes(from, street.from) {
-    street.to
-  } else {
-    street.from
-  }
+// The end at which a crew starts a street, and the drive to it.
+pub data Approach { start: Junction, minutes: Int }
+
+// It's the nearer end, or `from` in a tie, and none if the street can't be reached. Crews both
+// drive and order their rounds by this, so an order is reckoned as it will be driven.
+pub fn approach(street: Street, blocked: [Lane], minutes_to: fn(Junction) -> Int?) -> Approach? {
+  if blocked.has(:street(street)) { return none }
+  one = try minutes_to(street.from)
+  other = try minutes_to(street.to)
+  Approach { start: if other < one { street.to } else { street.from }, minutes: min(one, other) }
 }
 
 // The routes to the tip and to the ends of some streets, with some lanes shut. Ordering a round
@@ -92,7 +95,9 @@ const neighbors_by_street: List<List<Crew>> = Street.all.map(street => {
 })
 
 fn are_near(one: Street, other: Street) -> Bool {
-  [one.from, one.to].any(end => usual_minutes(end, nearer_end(other, end)) <= neighbor_minutes)
+  [one.from, one.to].any(end => {
+    min(usual_minutes(end, other.from), usual_minutes(end, other.to)) <= neighbor_minutes
+  })
 }
 
 // A street's own crew counts too, so that it can be handed back.

@@ -8,7 +8,20 @@ expect route(:tip, :tip, []) == Route { minutes: 0, first: none }
 expect route(:market, :east_cross, [:link(:town_bridge)])?.minutes == 22
 expect route(:depot, :tip, bridges) is none
 
-expect nearer_end(:bailey_road, :depot) == :b3 and nearer_end(:bailey_road, :a2) == :a3
+fn approach_from(from: Junction, street: Street, blocked: [Lane] = []) -> Approach? {
+  approach(street, blocked, end => route(from, end, blocked)?.minutes)
+}
+
+test "a street is started at its nearer end, and at its first in a tie" {
+  expect approach_from(:depot, :bailey_road) == Approach { start: :b3, minutes: 6 }
+  expect approach_from(:a2, :bailey_road) == Approach { start: :a3, minutes: 3 }
+  expect approach_from(:b1, :bailey_road) == Approach { start: :b3, minutes: 6 }
+}
+
+test "a street that's blocked or cut off can't be started at either end" {
+  expect approach_from(:depot, :bailey_road, [:street(:bailey_road)]) is none
+  expect approach_from(:depot, :mill_lane, bridges) is none
+}
 
 expect Crew.all.filter(crew => is_neighbor(crew, :moat_lane)) == [:alder, :cedar]
 expect Crew.all.all(crew => is_neighbor(crew, :herons_reach))
