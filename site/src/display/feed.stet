@@ -99,5 +99,5 @@ fn headline(news: News) -> Text {
 }
 
 fn how_long(until: Int) -> Text {
-  if until == events.tomorrow { "for the day" } else { "until {time_text(until)}" }
+  if until == events.out_for_the_day { "for the day" } else { "until {time_text(until)}" }
 }

@@ -23,7 +23,11 @@ pub fn doing(world: World, crew: Crew) -> Text {
     :parked => "At the depot"
     :broken_down => {
       until = world.conditions.repaired_at[Int(crew)]
-      if until == events.tomorrow { "Out for the day" } else { "Stopped until {time_text(until)}" }
+      if until == events.out_for_the_day {
+        "Out for the day"
+      } else {
+        "Stopped until {time_text(until)}"
+      }
     }
   }
 }
@@ -43,7 +47,7 @@ pub fn prospect(projection: Projection, now: Int, closing: Int) -> Prospect {
     }
     _ if now > closing => Prospect { headline: "Didn't finish", detail: cost }
     :at(time) => Prospect {
-      headline: "Finish {time_text(time % events.tomorrow)}",
+      headline: "Finish {time_text(time % clock.minutes_a_day)}",
       detail: "{span_text(time - closing)} late, {cost}",
     }
     :not_today => Prospect { headline: "Won't finish", detail: cost }
@@ -65,7 +69,7 @@ fn end_points(span: Span) -> Text {
 
 // Midnight is already off the strip, and stopping there spares the browser weeks of unseen dots.
 fn point(minute: Int, load: Int) -> Text {
-  "{min(minute, events.tomorrow)},{100 - load * 100 / ledger.capacity_kg}"
+  "{min(minute, clock.midnight)},{100 - load * 100 / ledger.capacity_kg}"
 }
 
 pub type BandKind = trip | stop

@@ -3,6 +3,10 @@
 pub const day_start = 6 * 60 + 30
 pub const usual_closing = 14 * 60 + 30
 pub const day_end = 15 * 60 + 30
+pub const midnight = 24 * 60
+
+// This one is a length of time.
+pub const minutes_a_day = 24 * 60
 
 // A time that the replay can show.
 pub type Minute = Int where day_start <= it <= day_end

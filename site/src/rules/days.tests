@@ -21,7 +21,7 @@ fn some_event(edit rng: Rng) -> Event {
 fn some_news(edit rng: Rng, now: Int) -> News {
   crew = Crew.all[rng.below(Crew.all.size)]
   street = Street.all[rng.below(Street.all.size)]
-  until = if rng.chance(0.2) { events.tomorrow } else { now + rng.below(200) }
+  until = if rng.chance(0.2) { events.out_for_the_day } else { now + rng.below(200) }
   match rng.below(16) {
     0..=2 => :breakdown(crew, until)
     3..=6 => :blockage(:street(street), until)

@@ -6,8 +6,8 @@ import ./town { Crew, Lane, Street }
 pub const usual_bin_kg = 14
 pub const unloading_minutes = 10
 
-// An estimate that means "not today".
-pub const tomorrow = 24 * 60
+// The latest estimate, which isn't a time: the truck or lane doesn't come back, even at midnight.
+pub const out_for_the_day = clock.midnight
 
 // How far a late finish is looked for. It's far longer than one crew would need for the whole town.
 pub const overtime_end = 30 * 24 * 60
@@ -15,7 +15,7 @@ pub const overtime_end = 30 * 24 * 60
 // Bins this heavy still leave room for any one street in an empty truck.
 pub type BinKg = Int where 1 <= it <= 40
 pub type QueueMinutes = Int where 0 <= it <= 45
-pub type Estimate = Int where clock.day_start <= it <= tomorrow
+pub type Estimate = Int where clock.day_start <= it <= out_for_the_day
 pub type ClosingTime = Int where clock.day_start <= it <= clock.usual_closing
 
 // An `until` is what somebody expected at the time, and not what came to pass. If they were wrong,
@@ -82,9 +82,8 @@ pub fn Conditions.in_overtime(self) -> Conditions {
   }
 }
 
-// A truck or a lane that's out for the day doesn't come back at midnight.
 fn overtime_estimate(until: Int) -> Int {
-  if until == tomorrow { overtime_end } else { until }
+  if until == out_for_the_day { overtime_end } else { until }
 }
 
 pub fn Conditions.blocked_at(self, minute: Int) -> List<Lane> {
@@ -92,7 +91,7 @@ pub fn Conditions.blocked_at(self, minute: Int) -> List<Lane> {
 }
 
 pub fn Conditions.shut_for_the_day(self) -> List<Lane> {
-  @blockages.filter(blockage => blockage.until == tomorrow).map(blockage => blockage.lane)
+  @blockages.filter(blockage => blockage.until == out_for_the_day).map(blockage => blockage.lane)
 }
 
 // The times after this minute at which a lane is expected to reopen.
@@ -104,9 +103,10 @@ pub fn Conditions.reopenings(self, minute: Int) -> List<Int> {
 pub fn Conditions.idle_minutes(self, now: Int) -> Int {
   claim result > 0
 
-  until_shut = if now <= @closing { @closing + 1 - now } else { tomorrow }
-  reopening = @reopenings(now).min() else return until_shut
-  min(reopening - now, until_shut)
+  // Once the tip has shut, any long wait will do.
+  at_most = if now <= @closing { @closing + 1 - now } else { clock.minutes_a_day }
+  reopening = @reopenings(now).min() else return at_most
+  min(reopening - now, at_most)
 }
 
 pub fn Conditions.bin_kg(self, street: Street) -> Int { @district_bin_kg[Int(street.crew)] }

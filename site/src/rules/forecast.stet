@@ -1,7 +1,6 @@
 // What the wall expects at one minute. Everything here is worked out from a World, by running a
 // copy of it forward on the estimates that had been given by then.
 import ./clock
-import ./events
 import ./routes
 import ./town { Crew, Street }
 import ./world { Outlook, Span, World }
@@ -182,7 +181,7 @@ pub fn answer(world: World, street: Street, crew: Crew) -> Answer {
 
   with_street = projection(trial, crew)
   :at(finish) = with_street.finish else return :cannot_finish
-  if finish >= events.tomorrow { return :cannot_finish }
+  if finish >= clock.midnight { return :cannot_finish }
   needs_another_trip = trips(with_street) > trips(projection(world, crew))
   if needs_another_trip and is_still_out(world, crew) { :no_room(finish) } else { :no_time(finish) }
 }

@@ -6,7 +6,7 @@ import ./shifts
 import ./town { Junction }
 
 const alder_is_out: List<Event> = [
-  Event { at: at(6, 30), news: :breakdown(:alder, events.tomorrow) },
+  Event { at: at(6, 30), news: :breakdown(:alder, events.out_for_the_day) },
 ]
 
 fn status_at(day: [Event], minute: Minute, street: Street) -> Status {
@@ -117,7 +117,7 @@ test "with no more news, a round that's projected to finish in time does so at t
 
       // A truck that breaks down on the weighbridge has reached the gate, if it's mended today.
       is_through_the_gate = ending.truck(crew).stint.job == :tipping
-        and ending.conditions.repaired_at[Int(crew)] < events.tomorrow
+        and ending.conditions.repaired_at[Int(crew)] < events.out_for_the_day
       if ending.truck(crew).round.is_empty()
           and (ending.ledger.load(crew) == 0 or is_through_the_gate) {
         expect finish
@@ -184,7 +184,7 @@ fn expect_no_time_wasted(world: World, crew: Crew) {
 
     // Troubles only clear in a forecast, so a crew that's stuck in a span's last minute was stuck
     // in all of it. One that hasn't cleared before midnight never does.
-    last = min(span.until, events.tomorrow) - 1
+    last = min(span.until, clock.midnight) - 1
     match span.job {
       :driving(road, _) => junction = road.to
       :lifting(street, from, _) => {
@@ -247,7 +247,7 @@ test "midnight makes no difference to a late finish" {
 
 test "a lane that's shut for the day doesn't reopen at midnight" {
   lane = each(town.Lane.street(:well_street), town.Lane.link(:tip_road))
-  day = [Event { at: at(6, 30), news: :blockage(lane, events.tomorrow) }]
+  day = [Event { at: at(6, 30), news: :blockage(lane, events.out_for_the_day) }]
   expect projection(replay(day, at(7, 0)).world, :alder).finish == :not_today
 }
 

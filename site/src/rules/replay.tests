@@ -55,7 +55,7 @@ test "on a troubled day, skipping gives the same town as living through each min
 }
 
 const tip_cut_off: List<Event> = [
-  Event { at: at(9, 0), news: :blockage(:link(:tip_road), events.tomorrow) },
+  Event { at: at(9, 0), news: :blockage(:link(:tip_road), events.out_for_the_day) },
 ]
 
 test "a crew that's cut off from the tip waits until it closes, and then goes home" {

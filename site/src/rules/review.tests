@@ -219,7 +219,8 @@ test "Keep Street goes amber when the fitter gives up, and red after its last ca
 }
 
 test "a day that nobody could have saved has no rescue and no last calls" {
-  lost =
-    review([Event { at: clock.day_start, news: :blockage(:street(:gas_street), events.tomorrow) }])
+  lost = review([
+    Event { at: clock.day_start, news: :blockage(:street(:gas_street), events.out_for_the_day) },
+  ])
   expect lost.rescue is none and lost.misses == [Miss { street: :gas_street, last_call: none }]
 }

@@ -115,10 +115,12 @@ fn some_lanes(edit rng: Rng) -> List<Lane> {
 fn expect_each_call_to_give_the_quickest_order(shut: [Lane], edit rng: Rng) {
   crew = Crew.all[rng.below(Crew.all.size)]
   var world = replay(light_bins, clock.day_start).world
-  for other in Crew.all.filter(it => it != crew) { world.hear(:breakdown(other, events.tomorrow)) }
+  for other in Crew.all.filter(it => it != crew) {
+    world.hear(:breakdown(other, events.out_for_the_day))
+  }
 
   _ = world.run_until(rng.between(clock.day_start, at(12, 30)))
-  for lane in shut { world.hear(:blockage(lane, events.tomorrow)) }
+  for lane in shut { world.hear(:blockage(lane, events.out_for_the_day)) }
 
   on_offer = Street.all.filter(it => world.can_hand_over(it, crew))
   for street in rng.sample(on_offer, most_to_hand(world.truck(crew).round.size)) {
@@ -149,7 +151,7 @@ test "a lane that will reopen makes no difference to the order" (
 ) {
   var rng = random.new(seed), open = replay([], minute).world, blocked = copy open
   for lane in some_lanes(edit rng) {
-    blocked.hear(:blockage(lane, rng.between(minute, events.tomorrow - 1)))
+    blocked.hear(:blockage(lane, rng.between(minute, events.out_for_the_day - 1)))
   }
 
   for street in rng.sample(Street.all, 8) {

@@ -30,7 +30,7 @@ const burst_hose: List<Event> = [
   heard(at(9, 48), :tip_queue(8), "One weighbridge is shut for cleaning."),
   heard(at(10, 30), :tip_queue(0), "Both weighbridges are open."),
   heard(at(10, 52), :breakdown(:alder, at(12, 15)), "It's the pump. One is on its way."),
-  heard(at(12, 10), :breakdown(:alder, events.tomorrow), "The pump doesn't fit."),
+  heard(at(12, 10), :breakdown(:alder, events.out_for_the_day), "The pump doesn't fit."),
 ]
 
 const bridge_strike: List<Event> = [
@@ -43,12 +43,12 @@ const bridge_strike: List<Event> = [
   ),
   heard(
     at(10, 24),
-    :blockage(:link(:town_bridge), events.tomorrow),
+    :blockage(:link(:town_bridge), events.out_for_the_day),
     "The engineer has found a crack.",
   ),
   heard(
     at(10, 55),
-    :blockage(:link(:iron_bridge), events.tomorrow),
+    :blockage(:link(:iron_bridge), events.out_for_the_day),
     "It's cars only until further notice.",
   ),
   heard(at(11, 20), :breakdown(:cedar, at(12, 15)), "A tire was cut on the diversion."),
