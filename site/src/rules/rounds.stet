@@ -1,6 +1,7 @@
 // The order in which a crew works its round, once it has been handed a street. It goes by driving
 // alone, and doesn't reckon on unloading, or on a lane that will reopen.
 import ./routes { Atlas }
+import ./street_sets { StreetSet }
 import ./town { Junction, Street }
 
 part proofs/rounds
@@ -33,6 +34,9 @@ pub fn order(atlas: Atlas, from: Junction, own: [Street], handed: [Street]) -> L
 
   round
 }
+
+// From here on, the streets are either `kept` in their order, or `loose` to go anywhere. Those
+// aren't always the own and the handed ones: beyond five, each that has been fitted in is kept too.
 
 spec fn are_distinct(kept: [Street], loose: [Street]) -> Bool {
   every street: Street { kept.count_of(street) + loose.count_of(street) <= 1 }
@@ -70,11 +74,11 @@ fn weave(atlas: Atlas, from: Junction, kept: [Street], loose: [Street]) -> List<
   claim is_permutation(result, kept + loose) and is_allowed(result, kept, loose)
   claim is_shortest(result, atlas, from, kept, loose)
 
-  sets = 2.pow(loose.size)
+  all_loose = street_sets.whole(loose)
   slots = (kept.size + 1) * Junction.all.size
-  known = List.filled_by(sets, _ => List<Frozen<Way>?>.filled(slots, none))
+  known = List.filled_by(all_loose + 1, _ => List<Frozen<Way>?>.filled(slots, none))
   var search = Search { atlas, kept, loose, known }
-  round = search.best(from, 0, sets - 1).streets
+  round = search.best(from, 0, all_loose).streets
   proof an_allowed_round_has_each_street_once(round, kept, loose)
   round
 }
@@ -83,7 +87,7 @@ fn weave(atlas: Atlas, from: Junction, kept: [Street], loose: [Street]) -> List<
 data Way { streets: List<Street>, minutes: Int }
 
 // The best way on depends only on where the crew is, how many kept streets are `done`, and which
-// loose ones are `left`, with a bit for each. So each is worked out once, and is then `known`.
+// loose ones are `left`. So each is worked out once, and is then `known`.
 type Search { atlas: read Atlas, kept: [Street], loose: [Street], known: List<List<Frozen<Way>?>> }
   claim @loose.size <= most_for_exact and are_distinct(@kept, @loose)
   claim @known.size == 1 << @loose.size
@@ -100,9 +104,7 @@ type Search { atlas: read Atlas, kept: [Street], loose: [Street], known: List<Li
 
 fn slot(from: Junction, done: Int) -> Int { done * Junction.all.size + Int(from) }
 
-fn is_in(set: Int, index: Int) -> Bool { set & (1 << index) != 0 }
-
-fn Search.best(edit self, from: Junction, done: Int, left: Int) -> Frozen<Way> {
+fn Search.best(edit self, from: Junction, done: Int, left: StreetSet) -> Frozen<Way> {
   proved require 0 <= done <= @kept.size and 0 <= left < @known.size
   spec to_do = Rest { atlas: old @atlas, from, kept: (old @kept)[done..], loose: old @loose, left }
   claim to_do.is_best(result.value) and identical(self, Search { ..old self, known: @known })
@@ -115,8 +117,8 @@ fn Search.best(edit self, from: Junction, done: Int, left: Int) -> Frozen<Way> {
   for index in 0..@loose.size {
     invariant to_do.is_best_so_far(best, index)
 
-    if is_in(left, index) {
-      best = @by_way_of(@loose[index], from, done, left - (1 << index), best)
+    if street_sets.has(left, index) {
+      best = @by_way_of(@loose[index], from, done, street_sets.without(left, index), best)
     }
   }
 
@@ -132,7 +134,7 @@ fn Search.by_way_of(
   street: Street,
   from: Junction,
   done: Int,
-  left: Int,
+  left: StreetSet,
   take to_beat: Frozen<Way>?,
 ) -> Frozen<Way> {
   proved require 0 <= done <= @kept.size and 0 <= left < @known.size

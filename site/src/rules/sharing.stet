@@ -6,11 +6,9 @@
 import ./briefing { Briefing }
 import ./events { Call }
 import ./routes
+import ./street_sets { StreetSet }
 import ./town { Crew, Street }
 import ./world { Outlook, World }
-
-// A set of the streets that are being shared out, with a bit for each.
-type Streets = Int
 
 // The lowest is the best, and each crew that's added to it can only raise it.
 data Score { missed: Int, last_finish: Int, calls: Int }
@@ -24,15 +22,16 @@ data Ending { missed: Int, finish: Int }
 data Part {
   crew: Crew,
   has_had: List<Street>,
-  could_take: Streets,
-  could_lose: Streets,
+  could_take: StreetSet,
+  could_lose: StreetSet,
   as_it_is: Outlook,
   endings: Map<Int, Ending?> = Map(),
-  taken: Streets = 0,
+  taken: StreetSet = 0,
 }
 
 // A plan's call replaces hers about the same street at this minute, as if hers had never been made.
 // So each trial starts from the town before those calls, which are in `her_calls`.
+// Every set is drawn from `streets`, the ones that are being shared out.
 type Search {
   start: World,
   her_calls: List<Call>,
@@ -49,8 +48,8 @@ pub fn reshare(briefing: Briefing, plan: [Call], streets: [Street]) -> List<Call
   var search = Search(briefing, settled, streets)
 
   // The largest sets come early, since they're the likeliest to rule out the rest.
-  for handed in reverse 0..(1 << streets.size) {
-    calls = streets_in(handed, streets).size
+  for handed in reverse 0..=street_sets.whole(streets) {
+    calls = street_sets.members(handed, streets).size
     search.share(0, handed, handed, Score { missed: 0, last_finish: 0, calls })
   }
 
@@ -64,8 +63,8 @@ fn Search.new(briefing: Briefing, settled: [Call], streets: [Street]) -> Search 
     has_had = start.truck(crew).round + her_calls.filter(it => it.crew == crew).map(it => it.street)
     Part {
       crew,
-      could_take: set_where(streets, street => world.can_hand_over(street, crew)),
-      could_lose: set_where(streets, street => has_had.has(street)),
+      could_take: street_sets.of(streets, street => world.can_hand_over(street, crew)),
+      could_lose: street_sets.of(streets, street => has_had.has(street)),
       has_had,
       as_it_is: world.outlook(crew),
     }
@@ -77,7 +76,7 @@ fn Search.new(briefing: Briefing, settled: [Call], streets: [Street]) -> Search 
 }
 
 // Tries each way to share `rest` among the crews from this one on.
-fn Search.share(edit self, index: Int, handed: Streets, rest: Streets, so_far: Score) {
+fn Search.share(edit self, index: Int, handed: StreetSet, rest: StreetSet, so_far: Score) {
   if so_far >= @best_score { return }
   if index == @parts.size {
     (@best_score, @best) = (so_far, @calls_as_shared())
@@ -111,15 +110,16 @@ fn Search.calls_as_shared(self) -> List<Call> {
   @with_settled(@parts.flat_map(part => @calls(part.taken, _ => part.crew)))
 }
 
-fn Search.calls(self, set: Streets, taker: fn(Street) -> Crew) -> List<Call> {
-  streets_in(set, @streets).map(street => Call { at: @start.now, street, crew: taker(street) })
+fn Search.calls(self, set: StreetSet, taker: fn(Street) -> Crew) -> List<Call> {
+  street_sets.members(set, @streets)
+    .map(street => Call { at: @start.now, street, crew: taker(street) })
 }
 
 fn Search.with_settled(self, calls: [Call]) -> List<Call> {
   (@settled + calls).sorted_by(call => Int(call.street))
 }
 
-fn Search.ending(edit self, index: Int, handed: Streets, taken: Streets) -> Ending? {
+fn Search.ending(edit self, index: Int, handed: StreetSet, taken: StreetSet) -> Ending? {
   lost = handed & @parts[index].could_lose & ~taken
   id = (lost << @streets.size) | taken
   if @parts[index].endings.get(id) is some(known) { return known }
@@ -149,22 +149,4 @@ fn Search.run(self, part: Part, calls: [Call]) -> Ending? {
 fn another_neighbor(street: Street, crew: Crew) -> Crew {
   Crew.all.first_where(other => other != crew and routes.is_neighbor(other, street))
     else panic("an amber street has a neighbor besides its crew")
-}
-
-fn set_where(streets: [Street], is_in: fn(Street) -> Bool) -> Streets {
-  var set = 0
-  for index, street in streets {
-    if is_in(street) { set |= 1 << index }
-  }
-
-  set
-}
-
-fn streets_in(set: Streets, streets: [Street]) -> List<Street> {
-  var found = List<Street>()
-  for index, street in streets {
-    if set & (1 << index) != 0 { found.push(street) }
-  }
-
-  found
 }

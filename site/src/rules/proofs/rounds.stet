@@ -2,13 +2,20 @@
 part of rounds
 
 // The round has the kept streets in their order, and just those loose ones that are left.
-spec fn fits(round: [Street], kept: [Street], loose: [Street], left: Int) -> Bool {
-  round.filter(street => not loose.has(street)) == kept
-    and every index in 0..loose.size { round.count_of(loose[index]) == Int(is_in(left, index)) }
+spec fn fits(round: [Street], kept: [Street], loose: [Street], left: StreetSet) -> Bool {
+  round.filter(street => not loose.has(street)) == kept and every index in 0..loose.size {
+    round.count_of(loose[index]) == Int(street_sets.has(left, index))
+  }
 }
 
 // Where a crew is, and the streets that it still has to do.
-spec data Rest { atlas: Atlas, from: Junction, kept: List<Street>, loose: List<Street>, left: Int }
+spec data Rest {
+  atlas: Atlas,
+  from: Junction,
+  kept: List<Street>,
+  loose: List<Street>,
+  left: StreetSet,
+}
 
 spec fn Rest.allows(self, round: [Street]) -> Bool { fits(round, @kept, @loose, @left) }
 
@@ -24,7 +31,8 @@ spec fn Rest.is_best(self, way: Way) -> Bool {
 
 // It's the best of the ways that begin with a kept street, or one of the first few loose ones.
 spec fn Rest.is_best_so_far(self, best: Frozen<Way>?, tried: Int) -> Bool {
-  way = best else return @kept.is_empty() and every index in 0..tried { not is_in(@left, index) }
+  way = best
+    else return @kept.is_empty() and every index in 0..tried { not street_sets.has(@left, index) }
   @allows(way.streets)
     and way.minutes == @minutes(way.streets)
     and not way.streets.is_empty()
@@ -71,7 +79,7 @@ proof fn one_more_keeps_the_order(round: [Street], street: Street, handed: [Stre
 }
 
 // A round begins with the next kept street, or with one of the loose ones that are left.
-proof fn what_comes_first(kept: [Street], loose: [Street], left: Int) {
+proof fn what_comes_first(kept: [Street], loose: [Street], left: StreetSet) {
   require loose.size <= 5 and 0 <= left < 1 << loose.size and are_distinct(kept, loose)
   claim every round: List<Street> {
     if round.first() is some(first) and not loose.has(first) {
@@ -84,7 +92,7 @@ proof fn what_comes_first(kept: [Street], loose: [Street], left: Int) {
     every index in 0..loose.size {
       if round.first() == loose[index] {
         fits(round, kept, loose, left)
-          == (is_in(left, index) and fits(round[1..], kept, loose, left - (1 << index)))
+          == (street_sets.has(left, index) and fits(round[1..], kept, loose, left - (1 << index)))
       }
     }
   } by {
@@ -97,12 +105,12 @@ proof fn a_loose_one_comes_first(
   index: Int,
   kept: [Street],
   loose: [Street],
-  left: Int,
+  left: StreetSet,
 ) {
   require 0 <= index < loose.size <= 5 and 0 <= left < 32 and are_distinct(kept, loose)
   require round.first() == loose[index]
   claim fits(round, kept, loose, left)
-    == (is_in(left, index) and fits(round[1..], kept, loose, left - (1 << index)))
+    == (street_sets.has(left, index) and fits(round[1..], kept, loose, left - (1 << index)))
 
   prove every other in 0..loose.size { (loose[other] == loose[index]) == (other == index) }
   prove every other in 0..loose.size {
@@ -110,8 +118,9 @@ proof fn a_loose_one_comes_first(
   }
 
   prove every other in 0..5 {
-    if is_in(left, index) {
-      is_in(left - (1 << index), other) == (other != index and is_in(left, other))
+    if street_sets.has(left, index) {
+      street_sets.has(left - (1 << index), other)
+        == (other != index and street_sets.has(left, other))
     }
   }
 }
