@@ -1,6 +1,7 @@
 // What the wall says about one street.
+import ../rules/answers { Answer }
 import ../rules/clock { span_text, time_text }
-import ../rules/forecast { Answer, Status }
+import ../rules/forecast { Status }
 import ../rules/town { Street }
 import ../rules/world { World }
 

@@ -1,7 +1,7 @@
 // The words and shapes on a truck's strip.
 import ../rules/clock { span_text, time_text }
 import ../rules/events
-import ../rules/forecast { Projection }
+import ../rules/finishes { Projection }
 import ../rules/ledger
 import ../rules/town { Crew }
 import ../rules/world { Span, World }

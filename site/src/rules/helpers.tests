@@ -1,4 +1,4 @@
-// The briefings and calls that the tests of advice share.
+// The days, briefings and calls that the rules' tests share.
 import random { Rng }
 import ./briefing { Briefing }
 import ./clock { Minute, at, day_start }
@@ -7,6 +7,10 @@ import ./forecast { Forecast }
 import ./routes
 import ./shifts { Shift }
 import ./town { Crew, Street }
+
+pub const alder_is_out: List<Event> = [
+  Event { at: at(6, 30), news: :breakdown(:alder, events.out_for_the_day) },
+]
 
 pub fn known_at(shift: Shift, minute: Minute, calls: [Call] = []) -> Briefing {
   Briefing(shifts.record(shift), calls, minute)

@@ -1,7 +1,8 @@
 // All that the wall shows of one version of a day, at one minute.
 import ./clock { Minute }
 import ./events { Event }
-import ./forecast { Forecast, Projection }
+import ./finishes { Projection }
+import ./forecast { Forecast }
 import ./replay { replay }
 import ./town { Crew }
 import ./world { Span, World }
@@ -16,7 +17,7 @@ pub data Scene {
 
 pub fn Scene.new(day: [Event], minute: Minute) -> Scene {
   replay.Replay { world, heard, spans } = replay(day, minute)
-  projections = Crew.all.map(crew => forecast.projection(world, crew))
+  projections = Crew.all.map(crew => finishes.projection(world, crew))
   Scene { forecast: Forecast(world), projections, world, heard, spans }
 }
 

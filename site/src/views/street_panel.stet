@@ -6,8 +6,8 @@ import ../desk
 import ../display/advice
 import ../display/places
 import ../hindsight
+import ../rules/answers
 import ../rules/clock { time_text }
-import ../rules/forecast
 import ../rules/town { Crew, Street }
 
 pub view StreetPanel() {
@@ -120,7 +120,7 @@ view LastCall(street: Street) {
 
 // She may overrule a crew that has no room or time, to see what that would have cost.
 view CrewAnswer(street: Street, crew: Crew) {
-  live answer = forecast.answer(desk.working.world, street, crew)
+  live answer = answers.answer(desk.working.world, street, crew)
 
   <li class="crew-{crew.name}">
     <p><b>{crew.label}</b>" {advice.reply(@answer, desk.working.world.conditions.closing)}"</p>

@@ -5,6 +5,11 @@ part of world
 // How one crew's day would end: the streets that it would leave, and the load still aboard.
 pub data Outlook { left: List<Street>, load: Int, last_at_tip: Int?, spans: List<Span> }
 
+// The streets that a crew would leave, if it lived through the rest of the day with no more news.
+pub spec fn misses(world: World, crew: Crew) -> [Street] {
+  world.solo_at(crew, clock.day_end).truck.round
+}
+
 // This supposes that there's no more news.
 pub fn World.outlook(self, crew: Crew) -> Outlook {
   spec end = @solo_at(crew, clock.day_end)

@@ -1,0 +1,68 @@
+// When each crew is projected to finish its round, on what has been heard so far.
+import ./clock
+import ./town { Crew }
+import ./world { Outlook, Span, World, misses }
+
+// A round is finished when its last load reaches the tip's gate.
+pub type Finish = at(Int) | not_today | nothing_to_tip
+
+// What it would take for a crew to finish its whole round, even if that runs past closing, and how
+// many streets it's set to miss because it can't.
+pub data Projection { finish: Finish, spans: List<Span>, streets_short: Int }
+
+pub fn projection(world: World, crew: Crew) -> Projection {
+  claim result.streets_short == misses(world, crew).size
+
+  // A crew that's set to miss a street is never shown finishing in time.
+  claim if result.streets_short > 0 {
+    result.finish == :not_today or (result.finish is :at(time) and time > world.conditions.closing)
+  }
+
+  // A crew that will get everything tipped is shown finishing when it will. No crew is shown a
+  // finish in time that isn't really its last arrival at the tip.
+  spec ending = world.solo_at(crew, clock.day_end)
+  claim if ending.is_done() and ending.truck.last_at_tip is some(time) {
+    result.finish == :at(time)
+  }
+
+  claim if result.finish is :at(time) and time <= world.conditions.closing {
+    ending.truck.last_at_tip == time
+  }
+
+  // A late finish is the minute at which the last load would reach the gate, if the crew were told
+  // now that the tip would stay open. It's shown whenever there is one.
+  spec overtime = world.solo(crew).after_overtime(world.conditions, world.now)
+  claim every time: Int {
+    if time > world.conditions.closing and not ending.is_done() {
+      (result.finish == :at(time)) == (overtime.is_done() and overtime.truck.last_at_tip == time)
+    }
+  }
+
+  likely = world.outlook(crew)
+  streets_short = likely.left.size
+  whole = if is_complete(likely) { likely } else { world.outlook_without_closing(crew) }
+  finish = finish_of(whole)
+
+  // A crew gives up a street or a load that it could only tip in time if a lane reopened meanwhile.
+  falls_short = streets_short > 0 or whole.last_at_tip != likely.last_at_tip
+  if falls_short and finish.is_by(world.conditions.closing) {
+    return Projection { finish: :not_today, spans: world.outlook(crew).spans, streets_short }
+  }
+
+  Projection { finish, spans: whole.spans, streets_short }
+}
+
+fn Finish.is_by(self, closing: Int) -> Bool {
+  match self {
+    :at(time) => time <= closing
+    :nothing_to_tip => true
+    :not_today => false
+  }
+}
+
+fn is_complete(outlook: Outlook) -> Bool { outlook.left.is_empty() and outlook.load == 0 }
+
+fn finish_of(outlook: Outlook) -> Finish {
+  if not is_complete(outlook) { return :not_today }
+  if outlook.last_at_tip is some(minute) { :at(minute) } else { :nothing_to_tip }
+}
