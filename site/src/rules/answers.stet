@@ -3,7 +3,7 @@ import ./clock
 import ./finishes { Projection, projection }
 import ./routes
 import ./town { Crew, Street }
-import ./world { World, misses }
+import ./world { Outlook, World, misses }
 
 // A neighbor has the room and time for another crew's street if it would collect it, tip it, and
 // miss no street that it wasn't going to miss anyway.
@@ -21,20 +21,22 @@ pub fn can_take(world: World, street: Street, crew: Crew, left_anyway: [Street])
   proved require left_anyway == misses(world, crew)
   claim result == could_save(world, street, crew)
 
-  if not world.can_hand_over(street, crew) { return false }
-  outlook = world.with_handover(street, crew).outlook(crew)
-  outlook.load == 0 and outlook.left.all(other => left_anyway.has(other))
+  world.can_hand_over(street, crew)
+    and is_harmless(world.with_handover(street, crew).outlook(crew), left_anyway)
 }
 
-// Whether a crew could take a street, or else why not. A time is when it would then finish. A crew
-// that's set to miss streets either way can say yes too, but has no finish to promise.
+fn is_harmless(with_street: Outlook, left_anyway: [Street]) -> Bool {
+  with_street.load == 0 and with_street.left.all(street => left_anyway.has(street))
+}
+
+// Whether a crew could take a street, or else why not. A time is when it would then finish.
 pub type Answer =
-  | can_take(Int)
-  | can_take_but_short(streets: Int)
-  | no_room(Int)
-  | no_time(Int)
-  | cannot_finish
-  | too_far
+  | can_take(Int)  // It would get its whole round tipped.
+  | can_take_but_short(streets: Int)  // It would miss only streets that it's set to miss anyway.
+  | no_room(Int)  // It would be late, and the street would cost it another trip to unload.
+  | no_time(Int)  // It would be late for any other reason.
+  | cannot_finish  // It would have no finish before midnight.
+  | too_far  // It isn't a neighbor.
 
 pub fn Answer.is_yes(self) -> Bool { self is :can_take(_) | :can_take_but_short(_) }
 
@@ -50,18 +52,32 @@ pub fn answer(world: World, street: Street, crew: Crew) -> Answer {
   claim (result == :too_far) == not routes.is_neighbor(crew, street)
 
   if not routes.is_neighbor(crew, street) { return :too_far }
-  trial = world.with_handover(street, crew)
-  if can_take(world, street, crew, world.outlook(crew).left) {
-    outlook = trial.outlook(crew)
-    if not outlook.left.is_empty() { return :can_take_but_short(outlook.left.size) }
-    return :can_take(outlook.last_at_tip else panic("the street's load was tipped"))
-  }
 
-  with_street = projection(trial, crew)
-  :at(finish) = with_street.finish else return :cannot_finish
-  if finish >= clock.midnight { return :cannot_finish }
-  needs_another_trip = trips(with_street) > trips(projection(world, crew))
-  if needs_another_trip and is_still_out(world, crew) { :no_room(finish) } else { :no_time(finish) }
+  trial = world.with_handover(street, crew)
+  with_street = trial.outlook(crew)
+  if world.can_hand_over(street, crew) and is_harmless(with_street, world.outlook(crew).left) {
+    yes(with_street)
+  } else {
+    why_not(world, crew, projection(trial, crew))
+  }
+}
+
+fn yes(with_street: Outlook) -> Answer {
+  if not with_street.left.is_empty() { return :can_take_but_short(with_street.left.size) }
+  :can_take(with_street.last_at_tip else panic("the street's load was tipped"))
+}
+
+fn why_not(world: World, crew: Crew, with_street: Projection) -> Answer {
+  match with_street.finish {
+    :not_today | :nothing_to_tip => :cannot_finish
+    :at(time) if time >= clock.midnight => :cannot_finish
+    :at(time) if lacks_room(world, crew, with_street) => :no_room(time)
+    :at(time) => :no_time(time)
+  }
+}
+
+fn lacks_room(world: World, crew: Crew, with_street: Projection) -> Bool {
+  is_still_out(world, crew) and trips(with_street) > trips(projection(world, crew))
 }
 
 fn trips(ahead: Projection) -> Int { ahead.spans.count(span => span.job == :tipping) }

@@ -40,16 +40,25 @@ pub fn projection(world: World, crew: Crew) -> Projection {
 
   likely = world.outlook(crew)
   streets_short = likely.left.size
-  whole = if is_complete(likely) { likely } else { world.outlook_without_closing(crew) }
-  finish = finish_of(whole)
+  if is_complete(likely) { return Projection.of(likely, streets_short) }
 
-  // A crew gives up a street or a load that it could only tip in time if a lane reopened meanwhile.
-  falls_short = streets_short > 0 or whole.last_at_tip != likely.last_at_tip
-  if falls_short and finish.is_by(world.conditions.closing) {
-    return Projection { finish: :not_today, spans: world.outlook(crew).spans, streets_short }
+  // The crew would finish late, or never.
+  with_time = world.outlook_without_closing(crew)
+  if not finish_of(with_time).is_by(world.conditions.closing) {
+    return Projection.of(with_time, streets_short)
   }
 
-  Projection { finish, spans: whole.spans, streets_short }
+  // Its last load is through the gate in time, but a breakdown keeps it from being tipped yet.
+  if streets_short == 0 and with_time.last_at_tip == likely.last_at_tip {
+    return Projection.of(with_time, streets_short)
+  }
+
+  // It will give up a street or a load that a reopened lane would have got to the tip in time.
+  Projection { finish: :not_today, spans: likely.spans, streets_short }
+}
+
+fn Projection.of(take outlook: Outlook, streets_short: Int) -> Projection {
+  Projection { finish: finish_of(outlook), spans: outlook.spans, streets_short }
 }
 
 fn Finish.is_by(self, closing: Int) -> Bool {
