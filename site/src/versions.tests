@@ -1,8 +1,8 @@
 // The list of streets and a street's card say which version they're about.
 import test_tabs { BrowserTab, css }
+import ./display/streets { short_name }
 import ./helpers { await_review, hand_over, open_at, open_shift, pick, scrub_to }
 import ./rules/town { Street }
-import ./display/places { short_name }
 
 with test_tabs
 

@@ -24,10 +24,6 @@ pub fn label_angle(from: Junction, to: Junction) -> F64 {
 // These streets' names would run into a neighbor's on the usual side.
 pub const named_below: List<Street> = [:herons_reach, :bargemen_way, :pilgrims_way]
 
-pub fn short_name(street: Street) -> Text {
-  street.label.replace(" Street", " St").replace(" Road", " Rd").replace(" Lane", " Ln")
-}
-
 // Where a truck is, and where it will be in a minute if there's no news.
 pub data Move { from: Pose, to: Pose }
 

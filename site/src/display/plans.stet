@@ -1,6 +1,7 @@
-// A plan, in words.
-import ../rules/clock { span_text, time_text }
+// The advice that Best calls gives, in words.
+import ../rules/clock { time_text }
 import ../rules/plan { Plan, Share }
+import ./phrases { streets_short, to_spare }
 
 pub fn headline(best: Plan) -> Text {
   if best.at_risk() == 0 { return "Nothing is at risk" }
@@ -18,9 +19,6 @@ pub fn why_no_calls(best: Plan) -> Str {
 }
 
 pub fn prospect(share: Share, closing: Int) -> Text {
-  if share.streets_short > 0 {
-    return "Still {share.streets_short.with_noun("street", "streets")} short"
-  }
-
-  "Finish {time_text(share.finish)}, {span_text(closing - share.finish)} to spare"
+  if share.streets_short > 0 { return "Still {streets_short(share.streets_short)}" }
+  "Finish {time_text(share.finish)}, {to_spare(share.finish, closing)}"
 }

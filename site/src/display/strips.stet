@@ -5,6 +5,7 @@ import ../rules/finishes { Projection }
 import ../rules/ledger
 import ../rules/town { Crew }
 import ../rules/world { Span, World }
+import ./phrases { streets_short, to_spare }
 import ./scale { Scale }
 
 // A strip runs on past the end of the day, to show how late a finish would be.
@@ -37,12 +38,12 @@ pub data Prospect { headline: Text, detail: Text, is_late: Bool = true }
 // A crew's projected finish, against the tip's closing time.
 pub fn prospect(projection: Projection, now: Int, closing: Int) -> Prospect {
   short = projection.streets_short
-  cost = if short == 0 { "load not tipped" } else { "{short.with_noun("street", "streets")} short" }
+  cost = if short == 0 { "load not tipped" } else { streets_short(short) }
   match projection.finish {
     :nothing_to_tip => Prospect { headline: "Nothing to collect", detail: "", is_late: false }
     :at(time) if time <= closing => Prospect {
       headline: "{if time < now { "Finished" } else { "Finish" }} {time_text(time)}",
-      detail: "{span_text(closing - time)} to spare",
+      detail: to_spare(time, closing),
       is_late: false,
     }
     _ if now > closing => Prospect { headline: "Didn't finish", detail: cost }

@@ -1,10 +1,8 @@
 // Where she picks a street, hears what each crew could do, and makes the call.
 import icons { Icon }
-import text_search
 import widgets/combobox
 import ../desk
-import ../display/advice
-import ../display/places
+import ../display/streets
 import ../hindsight
 import ../rules/answers
 import ../rules/clock { time_text }
@@ -51,15 +49,10 @@ view AtRisk() {
   }
 }
 
-fn is_named(street: Street, query: Str) -> Bool {
-  text_search.contains(street.label, query)
-    or text_search.contains(places.short_name(street), query)
-}
-
 view Finder() {
   var query = ""
   live matches =
-    Street.all.filter(street => is_named(street, @query)).sorted_by(street => street.label)
+    Street.all.filter(street => streets.is_named(street, @query)).sorted_by(street => street.label)
 
   <combobox.Combobox
     class="finder"
@@ -87,7 +80,7 @@ view StreetCard(street: Street) {
       <Icon name={icons.x}/>
     </button>
   </header>
-  <p class="situation status-{status.name}">{advice.situation(world, street, status)}</p>
+  <p class="situation status-{status.name}">{streets.situation(world, street, status)}</p>
   if recorded != status {
     <p class="as-recorded status-{recorded.name}">"As recorded: {recorded.label}"</p>
   }
@@ -123,7 +116,7 @@ view CrewAnswer(street: Street, crew: Crew) {
   live answer = answers.answer(desk.working.world, street, crew)
 
   <li class="crew-{crew.name}">
-    <p><b>{crew.label}</b>" {advice.reply(@answer, desk.working.world.conditions.closing)}"</p>
+    <p><b>{crew.label}</b>" {streets.reply(@answer, desk.working.world.conditions.closing)}"</p>
     <button
       class="small"
       class.primary={@answer.is_yes()}

@@ -1,6 +1,7 @@
 import extra/zoomable { Zoomable }
 import ../desk
 import ../display/places
+import ../display/streets
 import ../rules/events { Blockage }
 import ../rules/scene { Scene }
 import ../rules/town { Crew, Junction, Street }
@@ -64,7 +65,7 @@ view StreetLine(scene: Scene, street: Street) {
     }
     <g transform="translate({middle.x} {middle.y}) rotate({angle})">
       <line class="houses" x1="-33" y1={side * -13} x2="33" y2={side * -13}/>
-      <text y={side * 17 + 5}>{places.short_name(street)}</text>
+      <text y={side * 17 + 5}>{streets.short_name(street)}</text>
     </g>
   </g>
 }

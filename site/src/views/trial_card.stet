@@ -1,6 +1,7 @@
 // Her calls so far, and what comes of them.
 import icons { Icon }
 import ../desk
+import ../display/trial
 import ../rules/clock { time_text }
 import ../rules/events { Call }
 import ../rules/outcome { Outcome }
@@ -17,7 +18,7 @@ pub view TrialCard() {
   <section class="trial summary panel" aria-label="Your calls">
     <h2 class="eyebrow">"How your version ends"</h2>
     <p class="headline" class.clean={@outcome.missed_now == 0} role="status">
-      {headline(@outcome)}
+      {trial.headline(@outcome)}
     </p>
     if not @outcome.saved.is_empty() and @outcome.missed_now > 0 {
       <p class="saved">"Saves {names(@outcome.saved)}."</p>
@@ -55,10 +56,4 @@ view CallRow(call: Call, is_idle: Bool) {
       <Icon name={icons.x}/>
     </button>
   </li>
-}
-
-fn headline(ending: Outcome) -> Text {
-  if ending.missed_now == 0 { return "All {ending.missed_before} streets saved" }
-  if ending.missed_now == ending.missed_before { return "Still {ending.missed_now} missed" }
-  "{ending.missed_now} missed, not {ending.missed_before}"
 }
