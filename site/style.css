@@ -10,13 +10,16 @@
   --wall: #070b11;
   --panel: #0e151f;
   --raised: #16202d;
+  --highlight: #1a2636;
   --line: #212e3f;
   --text: #e4ecf5;
+  --soft-text: #b9c7d8;
   --dim: #8fa1b6;
   --done: #34465b;
   --amber: #ffb224;
   --red: #ff5d5d;
   --good: #7be3a1;
+  --your-version: #56718f;
   --background: var(--wall);
   --card: var(--panel);
   --popover: var(--panel);

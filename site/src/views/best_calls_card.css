@@ -23,6 +23,6 @@ h3.eyebrow { margin-top: 6px }
 
 .steps { display: flex; flex-wrap: wrap; align-items: baseline; gap: 4px; margin: 0; padding: 0; list-style: none }
 .steps li { margin: 0; color: var(--dim); font-size: 12px }
-.steps button { padding: 3px 5px; border: 1px solid var(--done); border-radius: 12px; color: #b9c7d8; font-size: 12px }
+.steps button { padding: 3px 5px; border: 1px solid var(--done); border-radius: 12px; color: var(--soft-text); font-size: 12px }
 .steps button:hover { background: var(--line) }
 .steps b { color: var(--text) }

@@ -5,8 +5,8 @@
   overflow: hidden;
 }
 
-#tried { border-color: #56718f }
-#tried header { background: #1a2636 }
+#tried { border-color: var(--your-version) }
+#tried header { background: var(--highlight) }
 
 header {
   display: flex;

@@ -13,7 +13,7 @@ label { margin: 0; color: var(--dim); font-size: 12px; white-space: nowrap }
 p { margin: 14px; color: var(--dim) }
 
 ol { margin: 0; padding: 0; list-style: none; overflow-y: auto; scrollbar-width: thin }
-li { margin: 0; border-bottom: 1px solid #16202d }
+li { margin: 0; border-bottom: 1px solid var(--raised) }
 
 li button {
   display: grid;
@@ -35,7 +35,7 @@ time, small { color: var(--dim) }
 small { display: block; font-size: 12px }
 b { font-weight: 400 }
 
-.kind-breakdown, .kind-blockage, .kind-notice, .kind-handover { background: #1a2636 }
+.kind-breakdown, .kind-blockage, .kind-notice, .kind-handover { background: var(--highlight) }
 :is(.kind-breakdown, .kind-blockage, .kind-notice, .kind-handover) b { font-weight: 600 }
 
 @media (width < 1000px) {

@@ -27,5 +27,5 @@ header { display: flex; align-items: center; justify-content: space-between }
 h2 { margin: 0 }
 .parts { display: flex; flex-wrap: wrap; align-items: start; gap: 8px 40px; margin-top: 12px }
 .parts > div { flex: 1 1 300px }
-p { margin: 0 0 12px; color: #b9c7d8 }
+p { margin: 0 0 12px; color: var(--soft-text) }
 b { color: var(--text) }

@@ -33,5 +33,5 @@ p { margin: 0; font-size: 13px; line-height: 1.35 }
   border-top: 1px solid var(--line);
 }
 
-.answers p { color: #b9c7d8; font-size: 12px }
+.answers p { color: var(--soft-text); font-size: 12px }
 .answers b { color: var(--crew) }

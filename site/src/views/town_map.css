@@ -3,7 +3,7 @@ svg { display: block; width: 100cqw; height: 100cqh; user-select: none }
 text { text-anchor: middle }
 
 .street line { stroke-linecap: round }
-.street text { fill: #b9c7d8; font-size: 14px }
+.street text { fill: var(--soft-text); font-size: 14px }
 .street .houses { stroke: #182434; stroke-width: 9; stroke-dasharray: 10 4; stroke-linecap: butt }
 .junction { fill: var(--panel); stroke: #4b607a; stroke-width: 2; pointer-events: none }
 .street { cursor: pointer }

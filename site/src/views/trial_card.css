@@ -1,4 +1,4 @@
-.trial { border-color: #56718f }
+.trial { border-color: var(--your-version) }
 .clean, .saved { color: var(--good) }
 .cost { color: var(--red) }
 .call-count { margin: 0 0 -2px; font-size: 13px }
