@@ -46,6 +46,7 @@ pub fn Ledger.totals(self) -> Totals {
 }
 
 pub fn Ledger.lift(edit self, crew: Crew, street: Street, kg: Int) {
+  // The first is checked as the page or a test runs, and the second makes each caller prove it.
   require 0 <= kg <= capacity_kg - @load(crew)
   proved require 0 <= kg <= capacity_kg - @load(crew)
   claim @load(crew) == old @load(crew) + kg

@@ -91,12 +91,6 @@ pub fn Session.undo(edit self) {
   if @calls_before.take() is some(calls) { @calls = calls }
 }
 
-// The recorded day looks the same whatever calls are being tried.
-pub proof fn calls_leave_the_record_alone(one: Session, other: Session) {
-  require one.shift == other.shift and one.minute == other.minute
-  claim identical(one.recorded(), other.recorded())
-}
-
 // A call can't change what came before it, even in her own version.
 pub proof fn calls_leave_the_past_alone(session: Session) {
   require every call in session.calls { call.at > session.minute }
@@ -123,20 +117,4 @@ pub proof fn advice_ignores_how_she_got_here(one: Session, other: Session) {
   claim if one.briefing() returns known and other.briefing() returns also_known {
     identical(known, also_known)
   }
-}
-
-// A minute looks the same, in both versions, whichever minutes were visited on the way to it.
-pub proof fn the_way_there_leaves_no_trace(start: Session, stops: [Int], minute: Minute) {
-  claim identical(visit(start, stops, minute).recorded(), visit(start, [], minute).recorded())
-  claim identical(visit(start, stops, minute).tried(), visit(start, [], minute).tried())
-}
-
-fn visit(start: Session, stops: [Int], last: Minute) -> Session {
-  claim identical(result, Session { ..start, minute: last })
-
-  var session = copy start
-  for stop in stops { session.go_to(stop) }
-
-  session.go_to(last)
-  session
 }

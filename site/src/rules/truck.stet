@@ -74,8 +74,6 @@ pub fn Truck.rouse(edit self) {
 
 // A truck that's partway along the street leaves the rest of its bins, and drives out of it.
 pub fn Truck.give_up(edit self, street: Street) {
-  claim not @round.has(street)
-  claim every other in old @round { other == street or @round.has(other) }
   claim @round == (old @round).filter(other => other != street)
   claim identical(@place(), old @place())
 

@@ -37,6 +37,10 @@ fn World.hand_over(edit self, street: Street, crew: Crew) {
 
   holder = @holder(street) else return
   @trucks[Int(holder)].give_up(street)
+  prove every other in (old @trucks)[Int(holder)].round {
+    other == street or @trucks[Int(holder)].round.has(other)
+  }
+
   prove can_finish_its_job(@trucks[Int(holder)], @ledger.load(holder), @bins)
 
   prove @trucks[Int(crew)].round.count_of(street) == 0
