@@ -67,7 +67,7 @@ A strip says "Won't finish" if the truck, or a lane that it needs, is out for th
 
 The line at the top of each board is in **tonnes**, always to one decimal, and every other weight is in kilograms. Point at the line, or reach it with Tab, for that board's exact **kilograms**, which follow the clock. If you're only pointing, a key hides them until you point again. Touch alone doesn't show them.
 
-Collected and tipped go to the nearest tenth, with 50 kg rounding up. Aboard is the difference, so that the line adds up, and is less than a tenth from the true weight.
+Collected and tipped go to the nearest tenth, with 50 kg rounding up. Aboard is the difference, so that the line adds up. It isn't always the nearest tenth, but it's less than a tenth from the true weight.
 
 ### Hindsight
 
